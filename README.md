@@ -1,0 +1,3 @@
+# A Letter in the Rain
+
+A game in a web page, written in Stet. SPEC.md has the idea.

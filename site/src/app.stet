@@ -1,0 +1,3 @@
+view Page() {
+  <main class="flow"><h1>"A Letter in the Rain"</h1></main>
+}

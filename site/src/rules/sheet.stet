@@ -1,0 +1,37 @@
+// The sheet of paper, lying flat with the plane's nose at the top. Its units are whole numbers, so
+// that the rules about it are exact.
+
+pub const width = 640
+pub const height = 680
+
+// The crease down the middle divides the left wing from the right.
+pub const middle = 320
+
+// The two top corners are folded under, along lines from the nose to this far down each edge.
+pub const shoulder = 400
+
+// A place on the sheet, from its top left corner.
+pub data Spot { x: Int, y: Int }
+
+pub type Wing = left | right
+
+// A spot on the crease itself is on neither wing.
+pub fn Spot.wing(self) -> Wing? {
+  if @x < middle { :left } else if @x > middle { :right } else { none }
+}
+
+// Whether this is on the top of the plane, where rain can reach it.
+pub fn Spot.faces_the_sky(self) -> Bool {
+  0 <= @x <= width and @y <= height and (@x - middle).abs() * shoulder <= @y * middle
+}
+
+pub data Area { left: Int, top: Int, right: Int, bottom: Int }
+
+pub fn Area.center(self) -> Spot { Spot { x: (@left + @right) / 2, y: (@top + @bottom) / 2 } }
+
+// Whether any part of the area is within `reach` of the spot.
+pub fn Area.is_within(self, reach: Int, spot: Spot) -> Bool {
+  across = max(0, max(@left - spot.x, spot.x - @right))
+  down = max(0, max(@top - spot.y, spot.y - @bottom))
+  across * across + down * down <= reach * reach
+}
