@@ -1,0 +1,50 @@
+// How the recipient takes the words that arrive.
+import ./tone { tone_of }
+
+// It takes this many kind words, and no rude one, to be forgiven outright.
+pub const kind_enough = 5
+
+pub table Mood | hearts: Int | verdict: Str {
+  furious      | 0           | "Furious"
+  hurt         | 0           | "Hurt"
+  puzzled      | 0           | "Puzzled"
+  wary         | 1           | "Wary"
+  touched      | 2           | "Touched"
+  delighted    | 3           | "All is forgiven"
+}
+
+pub fn mood_after(words: [Text]) -> Mood {
+  spec is_rude = any word in words { tone_of(word) == :rude }
+  spec is_kind = any word in words { tone_of(word) == :kind }
+
+  // Nobody takes offense at a letter that has no rude word, or overlooks one that's there.
+  claim (result is :furious | :hurt | :wary) == is_rude
+
+  // Washing everything out earns nothing.
+  claim is_kind or result.hearts == 0
+
+  mood_for(words.count(word => tone_of(word) == :rude), words.count(word => tone_of(word) == :kind))
+}
+
+fn mood_for(rude: Size, kind: Size) -> Mood {
+  if rude == 0 {
+    if kind >= kind_enough { :delighted } else if kind > 0 { :touched } else { :puzzled }
+  } else if rude <= 2 and kind > rude {
+    :wary
+  } else if rude <= 3 {
+    :hurt
+  } else {
+    :furious
+  }
+}
+
+// Washing out a rude word, or sparing a kind one, never costs a heart.
+pub proof fn kindness_pays(rude: Size, kind: Size, less_rude: Size, more_kind: Size) {
+  require less_rude <= rude and more_kind >= kind
+  claim mood_for(less_rude, more_kind).hearts >= mood_for(rude, kind).hearts
+}
+
+expect mood_for(0, 5) == :delighted and mood_for(0, 4) == :touched and mood_for(0, 1) == :touched
+expect mood_for(0, 0) == :puzzled
+expect mood_for(1, 2) == :wary and mood_for(2, 3) == :wary
+expect mood_for(2, 2) == :hurt and mood_for(3, 5) == :hurt and mood_for(4, 5) == :furious

@@ -1,0 +1,87 @@
+// The recipient's reply. They're given the surviving words and nothing else: not the letter that
+// they came from, the marks on it or how it was flown.
+import ./letter { Letter, is_abridged }
+import ./mood { Mood, mood_after }
+import ./remarks
+import ./tone { Tone, bare, tone_of }
+
+pub data Reply { mood: Mood, lines: List<Text> }
+
+// The page shows the words and the reply from one of these, so they always go together.
+pub type Delivery { pub readonly words: List<Text>, pub readonly reply: Reply }
+  claim @reply == reply_to(@words)
+
+pub fn deliver(letter: Letter) -> Delivery {
+  claim result.words == letter.survivors()
+  claim is_abridged(result.words, letter.original)
+
+  words = letter.survivors()
+  Delivery { reply: reply_to(words), words }
+}
+
+// Two letters that leave the same words get the same reply, however else they differ.
+pub proof fn only_the_words_matter(one: Letter, other: Letter) {
+  require one.survivors() == other.survivors()
+  claim if deliver(one) returns first {
+    if deliver(other) returns second { first.reply == second.reply }
+  }
+}
+
+fn reply_to(words: [Text]) -> Reply {
+  claim result.mood == mood_after(words)
+
+  mood = mood_after(words)
+  middle = match mood {
+    :furious | :hurt | :wary => complaints(words)
+    :touched | :delighted => compliments(words)
+    :puzzled => [bafflement(words)]
+  }
+
+  (opening, closing) = manners(mood)
+  Reply { mood, lines: [Text(opening)] + middle + [Text(closing)] }
+}
+
+table manners(mood: Mood) -> (Literal, Literal) {
+  :furious   => ("How dare you.", "I am closing this window.")
+  :hurt      => ("Well. That stung.", "I think I need a few days.")
+  :puzzled   => ("Your note came through the rain.", "Was there something you wanted to say?")
+  :wary      => ("I nearly smiled at this. Nearly.", "Try again, and I may put the kettle on.")
+  :touched   => ("It's a bit smudged, but I think I follow.", "Come round when the rain stops.")
+  :delighted => ("Oh! I have read this three times.", "I'm drying it on the stove, to keep forever.")
+}
+
+// Quotes the first and the last of the rude words.
+fn complaints(words: [Text]) -> List<Text> {
+  ends_of(spoken(words, :rude)).map(word => {
+    retort = remarks.retort(word) else "I shall remember that."
+    "“{capitalized(word)}”? {retort}"
+  })
+}
+
+fn compliments(words: [Text]) -> List<Text> {
+  quoted = ends_of(spoken(words, :kind)).map(word => "“{word}”").join(" and ")
+  topics = ends_of(words.filter_map(word => remarks.fond_remark(bare(word))).map(it => Text(it)))
+  ["You wrote {quoted}, and I thought you were cross with me."] + topics
+}
+
+fn bafflement(words: [Text]) -> Text {
+  if words.is_empty() {
+    return "It is a wet piece of paper, with nothing on it at all."
+  }
+
+  "I can make out {words.size.with_noun("word", "words")}, and I am none the wiser."
+}
+
+fn spoken(words: [Text], tone: Tone) -> List<Text> {
+  words.filter(word => tone_of(word) == tone).map(word => bare(word))
+}
+
+// The first and the last, or just the first if they're the same.
+fn ends_of(items: [Text]) -> List<Text> {
+  first = items.first() else return []
+  last = items[items.size - 1]
+  if first == last { [first] } else { [first, last] }
+}
+
+// Every word that has a tone is in ASCII, so its first byte is its first letter.
+fn capitalized(word: Str) -> Text { word[..1].upper_ascii() + word[1..] }
