@@ -1,0 +1,68 @@
+import ./letter { written }
+import ./weather { Shower }
+
+fn through(rain: Rain, wind: F64 = 0.0) -> Flight {
+  route = Route { length: 100.0, wind, showers: [Shower { rain, start: 20.0, end: 80.0 }] }
+  Flight(written("pitter patter ".repeat(16)), route, 7)
+}
+
+fn hold(edit flight: Flight, stick: Tilt, seconds: Int) {
+  for _ in 0..seconds * 20 { flight.advance(0.05, stick) }
+}
+
+test "the plane settles with the place that it's aimed at exposed" {
+  var flight = through(:drizzle)
+  flight.advance(1.5, Tilt.exposing(100.0, 600.0))
+  expect flight.exposure() == Exposure { center: Spot { x: 100, y: 600 }, reach: 26 }
+  expect flight.letter.marks.is_empty()
+}
+
+test "a dipped wing catches the rain, and then sags" {
+  side = each(-1.0, 1.0)
+  var flight = through(:shower)
+  hold(edit flight, Tilt { roll: 0.5 * side }, 9)
+  (left, right) = (flight.letter.water_on(:left), flight.letter.water_on(:right))
+  expect (left, right) == if side < 0.0 { (48, 0) } else { (0, 48) }
+
+  // With the stick let go, the wet wing stays low.
+  hold(edit flight, Tilt {}, 2)
+  expect 0.2 < flight.tilt.roll * side < greatest_sag
+}
+
+test "a wing that's tipped right out of the rain stays dry" {
+  var flight = through(:shower)
+  hold(edit flight, Tilt { roll: 1.25 }, 10)
+  expect flight.fallen_count == 48 and flight.letter.marks.is_empty()
+}
+
+test "a dive is faster than a climb, but both arrive" {
+  var diving = through(:drizzle), climbing = through(:drizzle)
+  hold(edit diving, Tilt { dive: 99.0 }, 8)
+  hold(edit climbing, Tilt { dive: -99.0 }, 8)
+  expect diving.has_arrived() and not climbing.has_arrived()
+  hold(edit climbing, Tilt { dive: -99.0 }, 9)
+  expect climbing.distance == 100.0 and climbing.exposure() is none
+}
+
+test "the frame rate makes no difference to where the plane gets" {
+  var slow = through(:drizzle, wind: 0.1), fast = through(:drizzle, wind: 0.1)
+  for _ in 0..4 { slow.advance(0.25, Tilt { roll: 0.6, dive: 0.3 }) }
+  for _ in 0..144 { fast.advance(1.0 / 144.0, Tilt { roll: 0.6, dive: 0.3 }) }
+  expect slow.tilt.roll.is_near(fast.tilt.roll, 0.005)
+  expect slow.distance.is_near(fast.distance, 0.05)
+}
+
+test "a word only gets wet while it's shown as exposed" (rain: Rain, moves: [(i8, i8); 5]) {
+  var flight = through(rain, wind: 0.1)
+  for (roll, dive) in moves {
+    for _ in 0..240 {
+      before = flight.letter.words.map(word => word.drops)
+      flight.advance(1.0 / 120.0, Tilt { roll: F64(roll) / 100.0, dive: F64(dive) / 100.0 })
+      for i, word in flight.letter.words {
+        if word.drops > before[i] {
+          expect flight.rain() == rain and flight.exposed_words().has(word)
+        }
+      }
+    }
+  }
+}
