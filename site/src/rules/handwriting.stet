@@ -5,7 +5,7 @@
 pub data Glyph { width: Int, strokes: Str }
 
 // A glyph's unit is this many tenths of the sheet's.
-pub const scale_in_tenths = 16
+pub const scale_in_tenths = 18
 
 // A character that the hand doesn't know is printed in a font, and squeezed into this width.
 pub const unknown_width = 12
@@ -101,5 +101,5 @@ table shape(character: Char) -> (Int, Literal)? {
   else               => none
 }
 
-expect width_of("rain") == (8 + 11 + 6 + 11) * 16 / 10
-expect width_of("é") == 19 and glyph('é') is none
+expect width_of("rain") == (8 + 11 + 6 + 11) * 18 / 10
+expect width_of("é") == 21 and glyph('é') is none

@@ -5,7 +5,7 @@ import ./sheet { Area, middle, shoulder }
 const line_count = 9
 const first_top = 150
 const line_spacing = 56
-const word_height = 38
+const word_height = 40
 const word_gap = 18
 
 // The lines keep this far from the folded corners, and stay off the wings' tips.
@@ -13,7 +13,7 @@ const margin = 12
 const longest_line = 556
 
 // How far below the top of its area a word's baseline is.
-pub const baseline = 28
+pub const baseline = 30
 
 // Gives each word its area, or none if they don't all fit.
 pub fn arrange(words: [Text]) -> List<Area>? {
