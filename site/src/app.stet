@@ -1,3 +1,10 @@
+import ./easel
+import ./game
+
 view Page() {
-  <main class="flow"><h1>"A Letter in the Rain"</h1></main>
+  <main on.mount={await easel.keep_drawing()}>
+    <h1>"A Letter in the Rain"</h1>
+    <button on.click={game.throw()}>"Throw it"</button>
+    <canvas id="flat-copy" role="img" aria-label="The letter, unfolded"></canvas>
+  </main>
 }

@@ -1,0 +1,79 @@
+// The letter unfolded, with its creases and the part that's exposed to the rain.
+import browser
+import ../rules/flight { Flight }
+import ../rules/fold { Panel }
+import ../rules/sheet { Spot, height, middle, shoulder, width }
+import ./paper { at }
+import ./pen { Pen, Pixel, circle, fit, line, polygon }
+
+pub fn draw(pen: Pen, painted: Pen, flight: Flight) {
+  size = fit(pen) else return
+  pen.scale(size.x / F64(width), size.y / F64(height))
+  paper.lay(pen, painted)
+  for side in [-1, 1] {
+    draw_creases(pen, side)
+    draw_folded_corner(pen, side)
+  }
+
+  draw_exposure(pen, flight)
+}
+
+fn draw_creases(pen: Pen, side: Int) {
+  pen.line_width = 1.2
+  pen.stroke_style = "rgb(120 96 50 / 0.16)"
+  for panel in Panel.all {
+    x = middle + side * panel.start
+    line(pen, at(Spot { x, y: 0 }), at(Spot { x, y: height }))
+  }
+}
+
+fn draw_folded_corner(pen: Pen, side: Int) {
+  edge = middle + side * middle
+  (nose, end) = (at(Spot { x: middle, y: 0 }), at(Spot { x: edge, y: shoulder }))
+  polygon(pen, [nose, at(Spot { x: edge, y: 0 }), end], "#ddd2b8")
+  pen.stroke_style = "#a8997a"
+  pen.line_width = 1.5
+  pen.set_line_dash([9.0, 7.0])
+  line(pen, nose, end)
+  pen.set_line_dash(List<F64>())
+
+  pen.font = "italic 21px Georgia, serif"
+  pen.text_align = :center
+  pen.fill_style = "#75684c"
+  pen.fill_text("folded under", middle + side * 205, 60)
+}
+
+fn draw_exposure(pen: Pen, flight: Flight) {
+  pen.line_width = 2
+  pen.stroke_style = "rgb(30 120 210 / 0.55)"
+  for word in flight.exposed_words() {
+    if not word.is_legible() { continue }
+    area = word.area
+    pen.begin_path()
+    pen.round_rect(
+      area.left - 5,
+      area.top - 3,
+      area.right - area.left + 10,
+      area.bottom - area.top + 9,
+      9,
+    )
+    pen.stroke()
+  }
+
+  draw_ring(pen, flight)
+}
+
+// Rings the exposed part, with a pen that draws in the sheet's units. The ring is dashed until the
+// rain starts.
+pub fn draw_ring(pen: Pen, flight: Flight) {
+  exposure = flight.exposure() else return
+  is_raining = flight.rain() is not none
+  circle(pen, at(exposure.center), F64(exposure.reach))
+  pen.fill_style = if is_raining { "rgb(60 150 235 / 0.2)" } else { "rgb(60 150 235 / 0.07)" }
+  pen.fill()
+  pen.line_width = 3.5
+  pen.stroke_style = "rgb(24 112 204)"
+  if not is_raining { pen.set_line_dash([8.0, 8.0]) }
+  pen.stroke()
+  pen.set_line_dash(List<F64>())
+}

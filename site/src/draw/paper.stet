@@ -1,0 +1,150 @@
+// Paints the letter, ink and water, on a canvas that isn't shown. The flat copy and the plane both
+// take their picture from it, so a drop is only ever painted once.
+import browser
+import vectors { vec2 }
+import ../rules/handwriting
+import ../rules/layout
+import ../rules/letter { Letter, Word, drops_to_wash }
+import ../rules/sheet { Area, Spot }
+import ../rules/tone { Tone, tone_of }
+import ./pen { Pen, Pixel, circle, line, scatter }
+
+const pixels_per_unit = 1.75
+const slant = 0.14
+
+pub fn new() -> Pen? {
+  canvas = document.create_element("canvas")
+  canvas.width = F64(sheet.width) * pixels_per_unit
+  canvas.height = F64(sheet.height) * pixels_per_unit
+  canvas.get_context("2d")
+}
+
+pub fn at(spot: Spot) -> Pixel { vec2(F64(spot.x), F64(spot.y)) }
+
+// Lays the paper down with a pen that draws in the sheet's units.
+pub fn lay(pen: Pen, paper: Pen) {
+  pen.draw_image(paper.canvas, 0, 0, sheet.width, sheet.height)
+}
+
+pub fn paint(paper: Pen, letter: Letter) {
+  paper.set_transform(pixels_per_unit, 0, 0, pixels_per_unit, 0, 0)
+  paper.line_cap = :round
+  paper.line_join = :round
+  paper.fill_style = "#fbf5e6"
+  paper.fill_rect(0, 0, sheet.width, sheet.height)
+  for number, mark in letter.marks { paint_mark(paper, letter, mark, number) }
+  for word in letter.words { paint_word(paper, word) }
+}
+
+table ink(tone: Tone) -> Literal {
+  :rude  => "190 32 42"
+  :kind  => "10 104 78"
+  :plain => "38 48 92"
+}
+
+// A drop that lands on a word takes up some of its ink.
+fn paint_mark(paper: Pen, letter: Letter, mark: Spot, number: Int) {
+  word = letter.words.first_where(it => it.is_splashed_from(mark))
+  color = word.map(it => ink(tone_of(it.text))) else "84 128 170"
+  circle(paper, at(mark), 7.0 + 4.0 * scatter(number, 0))
+  paper.fill_style = "rgb({color} / 0.17)"
+  paper.fill()
+  paper.line_width = 1
+  paper.stroke_style = "rgb({color} / 0.22)"
+  paper.stroke()
+}
+
+fn paint_word(paper: Pen, word: Word) {
+  tone = tone_of(word.text)
+  wetness = F64(word.drops) / F64(drops_to_wash)
+  if word.is_legible() { emphasize(paper, word.area, tone) }
+
+  paper.save()
+  paper.translate(word.area.left, word.area.top + layout.baseline)
+  scale = F64(handwriting.scale_in_tenths) / 10.0
+  paper.transform(scale, 0, -slant * scale, scale, 0, 0)
+  strokes = strokes_of(word.text)
+  if word.is_legible() {
+    bleed(paper, strokes, ink(tone), wetness)
+    paper.line_width = 1.55 + 0.6 * wetness
+    paper.stroke_style = "rgb({ink(tone)} / {1.0 - 0.65 * wetness})"
+    paper.stroke(strokes)
+    print_unknown(paper, word.text, "rgb({ink(tone)} / {1.0 - 0.65 * wetness})")
+  } else {
+    smear(paper, strokes, ink(tone))
+  }
+
+  paper.restore()
+}
+
+// Color isn't the only sign of a word's tone: a kind word is highlighted, and a rude one is
+// scribbled under.
+fn emphasize(paper: Pen, area: Area, tone: Tone) {
+  match tone {
+    :kind => {
+      paper.line_width = 26
+      paper.stroke_style = "rgb(255 214 74 / 0.42)"
+      y = F64(area.center().y + 1)
+      line(paper, vec2(F64(area.left + 7), y + 1.0), vec2(F64(area.right - 7), y - 1.0))
+    }
+    :rude => {
+      paper.begin_path()
+      for step in 0..=(area.right - area.left) / 6 {
+        paper.line_to(area.left + step * 6, area.bottom - 2 + step % 2 * 4)
+      }
+
+      paper.line_width = 1.8
+      paper.stroke_style = "rgb({ink(tone)} / 0.75)"
+      paper.stroke()
+    }
+    :plain => {}
+  }
+}
+
+fn strokes_of(text: Str) -> Path2D {
+  strokes = Path2D()
+  var x = 0
+  for character in text.chars {
+    if handwriting.glyph(character) is some(glyph) {
+      // No hand keeps exactly to the line.
+      strokes.add_path(Path2D(glyph.strokes), e: x, f: scatter(x, text.size) - 0.5)
+    }
+
+    x += handwriting.advance(character)
+  }
+
+  strokes
+}
+
+fn print_unknown(paper: Pen, text: Str, color: Str) {
+  var x = 0
+  for character in text.chars {
+    if handwriting.glyph(character) is none {
+      paper.font = "20px sans-serif"
+      paper.fill_style = color
+      paper.fill_text("{character}", x, 0, handwriting.unknown_width - 1)
+    }
+
+    x += handwriting.advance(character)
+  }
+}
+
+// Wide, faint strokes stand in for a blur, which not every browser's canvas has.
+fn bleed(paper: Pen, strokes: Path2D, color: Str, wetness: F64) {
+  if wetness == 0.0 { return }
+  paper.stroke_style = "rgb({color} / 0.11)"
+  for spread in [3.0, 6.0, 9.0] {
+    paper.line_width = 1.5 + spread * wetness
+    paper.stroke(strokes)
+  }
+}
+
+// What's left of a word that's washed out has run toward the tail, and has no shape to read.
+fn smear(paper: Pen, strokes: Path2D, color: Str) {
+  paper.stroke_style = "rgb({color} / 0.03)"
+  for width in [8, 10, 12, 14, 16] {
+    paper.line_width = width
+    paper.stroke(strokes)
+    paper.translate(0.3, 0.9)
+  }
+}

@@ -1,0 +1,58 @@
+// Small helpers for drawing on a canvas.
+import browser
+import math { tau }
+import vectors { Vec2 }
+
+pub type Pen = CanvasRenderingContext2D
+pub type Pixel = Vec2<F64>
+
+// A canvas needs no more than this many pixels to each of the page's to look sharp.
+const greatest_density = 2.0
+
+// Matches a canvas's pixels to its size on the page, and returns that size, in which the pen then
+// draws. It's none while the canvas has no room.
+pub fn fit(pen: Pen) -> Pixel? {
+  canvas = pen.canvas
+  size = Pixel { x: F64(canvas.client_width), y: F64(canvas.client_height) }
+  if size.x == 0.0 or size.y == 0.0 { return none }
+  density = min(window.device_pixel_ratio, greatest_density)
+  width = (size.x * density).round().to_int_clamped()
+  height = (size.y * density).round().to_int_clamped()
+  if canvas.width != width or canvas.height != height {
+    canvas.width = width
+    canvas.height = height
+  }
+
+  pen.set_transform(density, 0, 0, density, 0, 0)
+  size
+}
+
+pub fn outline(pen: Pen, corners: [Pixel]) {
+  pen.begin_path()
+  for corner in corners { pen.line_to(corner.x, corner.y) }
+  pen.close_path()
+}
+
+pub fn polygon(pen: Pen, corners: [Pixel], color: Str) {
+  outline(pen, corners)
+  pen.fill_style = color
+  pen.fill()
+}
+
+pub fn circle(pen: Pen, center: Pixel, radius: F64) {
+  pen.begin_path()
+  pen.arc(center.x, center.y, radius, 0, tau)
+}
+
+pub fn line(pen: Pen, from: Pixel, to: Pixel) {
+  pen.begin_path()
+  pen.move_to(from.x, from.y)
+  pen.line_to(to.x, to.y)
+  pen.stroke()
+}
+
+// A number from 0 to 1 that looks random, but is always the same for the same arguments. It lets a
+// picture be varied without having to be remembered.
+pub fn scatter(item: Int, aspect: Int) -> F64 {
+  ((F64(item) * 12.9898 + F64(aspect) * 78.233).sin() * 43758.5453).floor_mod(1.0)
+}
