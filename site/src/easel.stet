@@ -2,21 +2,29 @@
 import browser
 import ./draw/flat_copy
 import ./draw/paper
+import ./draw/scene
+import ./draw/wet_patch
 import ./game
 
 pub fn keep_drawing() {
-  painted = paper.new() else return
+  ink = paper.new() else return
+  surface = paper.new() else return
   flat = document.element("canvas#flat-copy").get_context("2d") else return
+  sky = document.element("canvas#sky").get_context("2d") else return
   var shown = game.flight.letter
-  paper.paint(painted, shown)
+  paper.paint(ink, shown)
   loop {
     // The letter changes far less often than the picture around it.
     if shown != game.flight.letter {
       shown = game.flight.letter
-      paper.paint(painted, shown)
+      paper.paint(ink, shown)
     }
 
-    flat_copy.draw(flat, painted, game.flight)
+    // Both pictures are cut from this one surface.
+    paper.lay(surface, ink)
+    wet_patch.draw(surface, game.flight)
+    flat_copy.draw(flat, surface, game.flight)
+    scene.draw(sky, surface, game.flight)
     _ = await Window.next_frame()
   }
 }

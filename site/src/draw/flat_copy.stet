@@ -4,18 +4,18 @@ import ../rules/flight { Flight }
 import ../rules/fold { Panel }
 import ../rules/sheet { Spot, height, middle, shoulder, width }
 import ./paper { at }
-import ./pen { Pen, Pixel, circle, fit, line, polygon }
+import ./pen { Pen, fit, line, polygon }
 
-pub fn draw(pen: Pen, painted: Pen, flight: Flight) {
+pub fn draw(pen: Pen, surface: Pen, flight: Flight) {
   size = fit(pen) else return
   pen.scale(size.x / F64(width), size.y / F64(height))
-  paper.lay(pen, painted)
+  paper.lay(pen, surface)
   for side in [-1, 1] {
     draw_creases(pen, side)
     draw_folded_corner(pen, side)
   }
 
-  draw_exposure(pen, flight)
+  frame_exposed_words(pen, flight)
 }
 
 fn draw_creases(pen: Pen, side: Int) {
@@ -40,10 +40,10 @@ fn draw_folded_corner(pen: Pen, side: Int) {
   pen.font = "italic 21px Georgia, serif"
   pen.text_align = :center
   pen.fill_style = "#75684c"
-  pen.fill_text("folded under", middle + side * 205, 60)
+  pen.fill_text("folded under", middle + side * 250, 50)
 }
 
-fn draw_exposure(pen: Pen, flight: Flight) {
+fn frame_exposed_words(pen: Pen, flight: Flight) {
   pen.line_width = 2
   pen.stroke_style = "rgb(30 120 210 / 0.55)"
   for word in flight.exposed_words() {
@@ -59,21 +59,4 @@ fn draw_exposure(pen: Pen, flight: Flight) {
     )
     pen.stroke()
   }
-
-  draw_ring(pen, flight)
-}
-
-// Rings the exposed part, with a pen that draws in the sheet's units. The ring is dashed until the
-// rain starts.
-pub fn draw_ring(pen: Pen, flight: Flight) {
-  exposure = flight.exposure() else return
-  is_raining = flight.rain() is not none
-  circle(pen, at(exposure.center), F64(exposure.reach))
-  pen.fill_style = if is_raining { "rgb(60 150 235 / 0.2)" } else { "rgb(60 150 235 / 0.07)" }
-  pen.fill()
-  pen.line_width = 3.5
-  pen.stroke_style = "rgb(24 112 204)"
-  if not is_raining { pen.set_line_dash([8.0, 8.0]) }
-  pen.stroke()
-  pen.set_line_dash(List<F64>())
 }

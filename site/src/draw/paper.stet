@@ -12,11 +12,18 @@ import ./pen { Pen, Pixel, circle, line, scatter }
 const pixels_per_unit = 1.75
 const slant = 0.14
 
+pub const paper_color = "#fbf5e6"
+
+// The pen that this returns draws in the sheet's units.
 pub fn new() -> Pen? {
   canvas = document.create_element("canvas")
   canvas.width = F64(sheet.width) * pixels_per_unit
   canvas.height = F64(sheet.height) * pixels_per_unit
-  canvas.get_context("2d")
+  paper = try canvas.get_context("2d")
+  paper.scale(pixels_per_unit, pixels_per_unit)
+  paper.line_cap = :round
+  paper.line_join = :round
+  paper
 }
 
 pub fn at(spot: Spot) -> Pixel { vec2(F64(spot.x), F64(spot.y)) }
@@ -26,11 +33,15 @@ pub fn lay(pen: Pen, paper: Pen) {
   pen.draw_image(paper.canvas, 0, 0, sheet.width, sheet.height)
 }
 
+pub fn lay_part(pen: Pen, paper: Pen, part: Area) {
+  corner = at(Spot { x: part.left, y: part.top })
+  size = at(Spot { x: part.right, y: part.bottom }) - corner
+  (from, span) = (corner * pixels_per_unit, size * pixels_per_unit)
+  pen.draw_image(paper.canvas, from.x, from.y, span.x, span.y, corner.x, corner.y, size.x, size.y)
+}
+
 pub fn paint(paper: Pen, letter: Letter) {
-  paper.set_transform(pixels_per_unit, 0, 0, pixels_per_unit, 0, 0)
-  paper.line_cap = :round
-  paper.line_join = :round
-  paper.fill_style = "#fbf5e6"
+  paper.fill_style = paper_color
   paper.fill_rect(0, 0, sheet.width, sheet.height)
   for number, mark in letter.marks { paint_mark(paper, letter, mark, number) }
   for word in letter.words { paint_word(paper, word) }

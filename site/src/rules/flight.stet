@@ -9,8 +9,8 @@ pub const cruising_speed = 10.0
 const dive_boost = 0.3
 
 // A level plane is exposed at this height on the sheet, and a tilt of 1 moves that by `travel`.
-const level_y = 390.0
-const travel = 330.0
+const level_y = 420.0
+const travel = 340.0
 
 // The stick goes past a tilt of 1, so that it can lift a heavy wing.
 pub const stick_limit = 1.25
@@ -57,13 +57,18 @@ pub type Flight {
   pub readonly letter: Letter,
   pub readonly route: Route,
   pub readonly drops: List<Drop>,
-  pub readonly fallen_count: Size = 0,
+  // Where each drop that has fallen came down, whether or not there was paper there.
+  pub readonly landings: List<Spot> = [],
   pub readonly distance: F64 = 0.0,
   pub readonly tilt: Tilt = Tilt {},
   spin: Tilt = Tilt {},
 }
+  // Each drop that hits the plane leaves one mark where it hit, and nothing else leaves any.
+  claim @letter.marks == @landings.filter(spot => spot.faces_the_sky())
 
 pub fn Flight.new(take letter: Letter, take route: Route, seed: Int) -> Flight {
+  require letter.marks.is_empty()
+
   Flight { letter, drops: route.drops(seed), route }
 }
 
@@ -116,8 +121,9 @@ fn Flight.glide(edit self, seconds: F64, wanted: Tilt) {
 }
 
 fn Flight.catch_drops(edit self) {
-  while @drops.get(@fallen_count) is some(drop) and drop.distance <= @distance {
-    @letter.catch_drop(@landing_of(drop))
-    @fallen_count += 1
+  while @drops.get(@landings.size) is some(drop) and drop.distance <= @distance {
+    spot = @landing_of(drop)
+    @letter.catch_drop(spot)
+    @landings.push(spot)
   }
 }

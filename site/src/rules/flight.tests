@@ -20,7 +20,7 @@ test "the plane settles with the place that it's aimed at exposed" {
 test "a dipped wing catches the rain, and then sags" {
   side = each(-1.0, 1.0)
   var flight = through(:shower)
-  hold(edit flight, Tilt { roll: 0.5 * side }, 9)
+  hold(edit flight, Tilt { roll: 0.3 * side, dive: -0.6 }, 11)
   (left, right) = (flight.letter.water_on(:left), flight.letter.water_on(:right))
   expect (left, right) == if side < 0.0 { (48, 0) } else { (0, 48) }
 
@@ -32,7 +32,7 @@ test "a dipped wing catches the rain, and then sags" {
 test "a wing that's tipped right out of the rain stays dry" {
   var flight = through(:shower)
   hold(edit flight, Tilt { roll: 1.25 }, 10)
-  expect flight.fallen_count == 48 and flight.letter.marks.is_empty()
+  expect flight.landings.size == 48 and flight.letter.marks.is_empty()
 }
 
 test "a dive is faster than a climb, but both arrive" {

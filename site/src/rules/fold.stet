@@ -6,8 +6,8 @@ import ./sheet { Spot, middle }
 // with whole sides, such as 7, 24 and 25, and folding needs no rounding.
 pub const fineness = 25
 
-const keel_end = 28
-const wing_end = 286
+const keel_end = 38
+const wing_end = 342
 
 // A place on the plane, from the tip of its nose.
 pub data Point { right: Int, up: Int, back: Int }
@@ -43,7 +43,7 @@ pub proof fn spots_stay_apart(a: Spot, b: Spot) {
 }
 
 // Each panel stays flat: a step on the paper is the same step on the plane, wherever on the panel
-// it's taken. That's why the flat copy's picture can be laid over a panel in one piece.
+// it's taken. That's why the flat copy's picture can be laid straight across a panel.
 pub proof fn panels_stay_flat(panel: Panel, side: Int, distance: Int, y: Int) {
   require (side == -1 or side == 1) and panel.start <= distance <= panel.end
   require 0 <= y <= sheet.height
@@ -62,6 +62,6 @@ pub proof fn wings_keep_their_sides(spot: Spot) {
   claim (spot.wing() == :right) == (fold(spot).right > 0)
 }
 
-expect fold(Spot { x: 320, y: 0 }) == Point { right: 0, up: 0, back: 0 }
-expect fold(Spot { x: 282, y: 100 }) == Point { right: -660, up: 630, back: 2500 }
-expect fold(Spot { x: 640, y: 680 }) == Point { right: 6850, up: 3182, back: 17000 }
+expect fold(Spot { x: 380, y: 0 }) == Point { right: 0, up: 0, back: 0 }
+expect fold(Spot { x: 332, y: 100 }) == Point { right: -810, up: 830, back: 2500 }
+expect fold(Spot { x: 760, y: 700 }) == Point { right: 8132, up: 3800, back: 17500 }

@@ -3,14 +3,14 @@ import ./handwriting
 import ./sheet { Area, middle, shoulder }
 
 const line_count = 9
-const first_top = 150
+const first_top = 176
 const line_spacing = 56
 const word_height = 40
 const word_gap = 18
 
 // The lines keep this far from the folded corners, and stay off the wings' tips.
 const margin = 12
-const longest_line = 556
+const longest_line = 664
 
 // How far below the top of its area a word's baseline is.
 pub const baseline = 30

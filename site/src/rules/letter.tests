@@ -27,7 +27,7 @@ test "a drop in the gap between two words wets the nearer one, or neither" {
 
 test "a drop weighs on the wing that it marks, and one that misses weighs nothing" {
   var letter = written("Hello")
-  for (x, y) in [(100, 600), (90, 500), (500, 600), (320, 600), (5, 5), (700, 600)] {
+  for (x, y) in [(100, 600), (90, 500), (500, 600), (380, 600), (5, 5), (800, 600)] {
     letter.catch_drop(Spot { x, y })
   }
 

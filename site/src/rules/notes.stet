@@ -80,8 +80,8 @@ pub const all: List<Note> = [
       + "you. Idiot. Kisses, Ash",
     hour: :dawn,
     route: route_through(
-      [(:downpour, 18.0), (:shower, 45.0), (:drizzle, 60.0), (:downpour, 20.0), (:shower, 40.0)],
-      0.12,
+      [(:downpour, 18.0), (:drizzle, 60.0), (:shower, 45.0), (:downpour, 20.0), (:shower, 40.0)],
+      0.11,
     ),
   },
 ]

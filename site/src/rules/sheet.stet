@@ -1,14 +1,14 @@
 // The sheet of paper, lying flat with the plane's nose at the top. Its units are whole numbers, so
 // that the rules about it are exact.
 
-pub const width = 640
-pub const height = 680
+pub const width = 760
+pub const height = 700
 
 // The crease down the middle divides the left wing from the right.
-pub const middle = 320
+pub const middle = 380
 
 // The two top corners are folded under, along lines from the nose to this far down each edge.
-pub const shoulder = 400
+pub const shoulder = 600
 
 // A place on the sheet, from its top left corner.
 pub data Spot { x: Int, y: Int }

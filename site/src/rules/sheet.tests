@@ -1,17 +1,17 @@
 test "the nose and the tail face the sky, but the folded corners don't" {
-  for (x, y) in [(320, 0), (0, 400), (640, 400), (0, 680), (640, 680), (160, 200)] {
+  for (x, y) in [(380, 0), (0, 600), (760, 600), (0, 700), (760, 700), (190, 300)] {
     expect Spot { x, y }.faces_the_sky()
   }
 
-  for (x, y) in [(0, 0), (640, 0), (159, 200), (481, 200), (320, -1), (-1, 500), (320, 681)] {
+  for (x, y) in [(0, 0), (760, 0), (189, 300), (571, 300), (380, -1), (-1, 650), (380, 701)] {
     expect not Spot { x, y }.faces_the_sky()
   }
 }
 
 test "the crease divides the wings" {
-  expect Spot { x: 319, y: 9 }.wing() == :left
-  expect Spot { x: 320, y: 9 }.wing() is none
-  expect Spot { x: 321, y: 9 }.wing() == :right
+  expect Spot { x: 379, y: 9 }.wing() == :left
+  expect Spot { x: 380, y: 9 }.wing() is none
+  expect Spot { x: 381, y: 9 }.wing() == :right
 }
 
 test "reach is measured to the nearest edge or corner" {

@@ -1,0 +1,28 @@
+fn posed(roll: F64, dive: F64) -> Pose {
+  Pose { center: vec2(400.0, 300.0), scale: 0.7, tilt: Tilt { roll, dive } }
+}
+
+type Across = Int where 0 <= it <= 760
+type Down = Int where 0 <= it < 700
+
+test "the plane's picture puts each spot where folding does" (x: Across, y: Down, tilt: (i8, i8)) {
+  pose = posed(F64(tilt.0) / 80.0, F64(tilt.1) / 80.0)
+  strips = Panel.all.flat_map(panel => strips_of(panel, -1) + strips_of(panel, 1))
+  strip = strips.first_where(it => it.is_within(0, Spot { x, y })) else panic("no strip has it")
+  stretch = pose.stretch_of(strip)
+  pictured = stretch.origin + stretch.across * F64(x) + stretch.along * F64(y)
+  expect (pictured - pose.pixel_of(Spot { x, y })).length() < 1.0
+}
+
+test "rolling right lowers the right wing, and diving lowers the nose" {
+  (right_tip, nose) = (Spot { x: 760, y: 600 }, Spot { x: 380, y: 0 })
+  expect posed(1.0, 0.0).pixel_of(right_tip).y > posed(0.0, 0.0).pixel_of(right_tip).y
+  expect posed(0.0, 1.0).pixel_of(nose).y > posed(0.0, 0.0).pixel_of(nose).y
+}
+
+test "both wings show their ink however the plane is tilted" {
+  pose = posed(each(-1.6, 0.0, 1.6), each(-1.4, 0.0, 1.4))
+  for strip in strips_of(:wing, each(-1, 1)) {
+    if strip.top > 200 { expect pose.stretch_of(strip).shows_the_ink() }
+  }
+}
