@@ -1,7 +1,82 @@
 @import "stet/look";
 
-/* The build works out the page's colors from this one. `stet doc PAGE-PARTS.look` has the other settings, and the classes. */
-@palette { color: #2a5bd7 }
+@palette { color: #f0b45a; gray: cool }
 
-#flat-copy { width: 560px; aspect-ratio: 760 / 700; }
-#sky { width: 640px; height: 600px; }
+:root {
+  --font-heading: Georgia, "Liberation Serif", serif;
+  --font-size: 15px;
+  --radius: 10px;
+  --night: #151a2b;
+  --panel: #222940;
+  --mist: #aab4d0;
+  --paper: #fbf5e6;
+  --ink: #26305c;
+  --rude: #ff9088;
+  --kind: #ffd95e;
+}
+
+html, body { background: var(--night); }
+
+/* The town and the flat copy stand side by side, and fill the window. */
+.game {
+  display: grid;
+  grid-template:
+    "header header" auto
+    "stage desk" minmax(0, 1fr)
+    / minmax(0, 1fr) clamp(240px, min(42vw, (100dvh - 200px) * 760 / 700), 820px);
+  gap: 12px 18px;
+  height: 100dvh;
+  padding: 12px 18px 18px;
+  background: var(--night);
+  outline: none;
+}
+
+.game > header { grid-area: header; display: flex; flex-wrap: wrap; align-items: center; gap: 8px 14px; }
+h1 { margin: 0 auto 0 0; font-size: 1.7rem; font-style: italic; font-weight: 400; color: var(--paper); }
+canvas { display: block; width: 100%; touch-action: none; cursor: crosshair; }
+
+.stage { grid-area: stage; position: relative; overflow: hidden; border-radius: 14px; }
+#sky { position: absolute; height: 100%; }
+
+.cards { grid-area: stage; z-index: 1; display: grid; padding: 16px; overflow-y: auto; }
+.cards:not(:has(section)) { display: none; }
+
+.notice {
+  place-self: start center;
+  display: grid;
+  gap: 10px;
+  max-width: 36rem;
+  padding: 18px 22px;
+  border-radius: 12px;
+  background: rgb(21 26 43 / 0.86);
+  font-size: 1rem;
+  line-height: 1.45;
+}
+
+.notice h2 { font-size: 1.5rem; font-weight: 400; color: var(--paper); }
+.cards footer { display: flex; flex-wrap: wrap; align-items: center; gap: 8px 12px; }
+.cards footer small { color: var(--mist); font-size: 0.875rem; }
+.notice .rude { color: var(--rude); text-decoration: underline wavy 1px; text-underline-offset: 3px; }
+.notice .kind { color: var(--kind); }
+.for-touch { display: none; }
+
+@media (pointer: coarse) {
+  .for-touch { display: inline; }
+  .for-mouse { display: none; }
+}
+
+@media (max-width: 760px) and (orientation: portrait) {
+  .game {
+    grid-template: "header" auto "stage" clamp(170px, 100dvh - 92vw - 200px, 400px) "cards" auto "desk" auto / minmax(0, 1fr);
+    align-content: start;
+    gap: 0;
+    height: auto;
+    padding: 8px 10px;
+  }
+
+  h1 { font-size: 1.3rem; }
+  .stage { margin-block: 8px; }
+  .cards { grid-area: cards; padding: 0 0 8px; overflow: visible; }
+  .notice { justify-self: stretch; padding: 12px 14px; background: var(--panel); font-size: 0.92rem; }
+  .notice h2 { font-size: 1.2rem; }
+}

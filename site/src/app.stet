@@ -1,11 +1,34 @@
+// A game in which a paper plane is flown through the rain, to wash the rude words off it.
+import ./controls
 import ./easel
 import ./game
+import ./views/cards
+import ./views/desk { Desk }
 
 view Page() {
-  <main on.mount={await easel.keep_drawing()}>
-    <h1>"A Letter in the Rain"</h1>
-    <button on.click={game.throw()}>"Throw it"</button>
-    <canvas id="sky" role="img" aria-label="The plane, over the town"></canvas>
-    <canvas id="flat-copy" role="img" aria-label="The letter, unfolded"></canvas>
+  <main
+    class="game dark"
+    on.mount={await easel.keep_drawing()}
+    on.keydown={controls.press_key(event)}
+    on.keyup={game.release_key(event.code)}
+  >
+    <header><h1>"A Letter in the Rain"</h1></header>
+    <div class="stage">
+      <canvas
+        id="sky"
+        role="img"
+        aria-label="The paper plane, over the town"
+        on.pointerdown={if not event.touch { controls.point_at_sky(event) }}
+        on.pointermove={controls.point_at_sky(event)}
+      ></canvas>
+    </div>
+    <div class="cards">
+      match game.phase {
+        :ready => <cards.Briefing/>
+        :flying => {}
+        :paused => <cards.Paused/>
+      }
+    </div>
+    <Desk/>
   </main>
 }

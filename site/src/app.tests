@@ -1,18 +1,88 @@
-import test_tabs { BrowserTab, TestColor, css, open_tab, wait }
+import test_tabs { TestColor, css, wait }
+import ./player { exposed, flat_color, open_game, point_at_sheet, tallies, water }
 
 with test_tabs
 
-// The flat copy's color at a place on the sheet.
-fn flat_color(tab: BrowserTab, x: F64, y: F64) -> TestColor {
-  scale = tab.bounding_box(css("#flat-copy")).width / 760.0
-  tab.color_at(css("#flat-copy"), x * scale, y * scale)
-}
-
 const dry_paper = TestColor { r: 251, g: 245, b: 230, a: 255 }
 
-test "the flat copy rings the exposed part, and leaves the rest of the paper alone" {
-  tab = open_tab("/")
-  wait(100ms)
-  expect flat_color(tab, 392.0, 402.0).r < 245
-  expect flat_color(tab, 200.0, 685.0) == dry_paper
+test "nothing moves or gets wet until the plane is thrown" {
+  tab = open_game()
+  point_at_sheet(tab, 500, 532)
+  wait(5s)
+  expect exposed(tab) == "will · never"
+  expect tallies(tab) == ["4 of 4", "5 of 5"] and water(tab) == ["0 drops", "0 drops"]
+  expect flat_color(tab, 372, 404).r < 245 and flat_color(tab, 200, 685) == dry_paper
+}
+
+test "pointing at a rude word washes it out, and its wing takes the water" {
+  tab = open_game()
+  tab.click("Throw it")
+  point_at_sheet(tab, 465, 308)
+  wait(2s)
+  expect exposed(tab) == "greedy,"
+
+  // The first drizzle runs from 30 m to 90 m, with a drop every 2 m.
+  wait(7s)
+  expect tallies(tab) == ["3 of 4", "5 of 5"] and water(tab) == ["0 drops", "30 drops"]
+  expect tab.texts(css(".water.right em")) == ["sagging"] and tab.count(css(".water.left em")) == 0
+  expect tab.name_of(css("#flat-copy")).contains("cake, you thieving, wonderful")
+}
+
+test "a held key moves the ring, which stays put when the key is let go" {
+  tab = open_game()
+  tab.click("Throw it")
+  wait(250ms)
+  key = each("left", "a")
+  tab.key_down(key)
+  wait(750ms)
+  tab.key_up(key)
+  wait(1500ms)
+  expect exposed(tab) == "friend."
+}
+
+test "the mouse steers from over the town too" {
+  tab = open_game()
+  tab.click("Throw it")
+  sky = tab.bounding_box(css("#sky"))
+  tab.point_at(css("#sky"), sky.width * 0.48, sky.height * 0.78)
+  wait(2s)
+  expect exposed(tab) == "flatmate,"
+}
+
+test "a pause stops the rain, and pointing meanwhile doesn't move the stick" {
+  tab = open_game()
+  tab.click("Throw it")
+  point_at_sheet(tab, 465, 308)
+  wait(4s)
+  tab.press("escape")
+  before = water(tab)
+  point_at_sheet(tab, 200, 532)
+  wait(3s)
+  expect water(tab) == before and before != ["0 drops", "0 drops"]
+  tab.click("Fly on")
+  wait(5s)
+  expect water(tab) == ["0 drops", "30 drops"]
+}
+
+test "leaving the tab pauses the game, and lets go of the keys" {
+  tab = open_game()
+  tab.click("Throw it")
+  tab.key_down("left")
+  tab.hide()
+  tab.show()
+  tab.click("Fly on")
+  wait(2s)
+  expect exposed(tab) == "will · never"
+}
+
+test "starting again gives a dry letter and a level plane" {
+  tab = open_game()
+  tab.click("Throw it")
+  point_at_sheet(tab, 465, 308)
+  wait(5s)
+  tab.press("p")
+  tab.click("Start again")
+  wait(1s)
+  expect tallies(tab) == ["4 of 4", "5 of 5"] and water(tab) == ["0 drops", "0 drops"]
+  expect exposed(tab) == "will · never"
 }

@@ -2,20 +2,63 @@
 import ./rules/flight { Tilt }
 import ./rules/notes { Note }
 
-pub type Phase = ready | flying
+pub type Phase = ready | flying | paused
 
 pub var phase = Phase.ready
 pub var note: Note = notes.all[0]
 pub var flight = notes.all[0].flight(0)
+
+// The stick stays where it's put, so that a word can be held in the rain.
 var stick = Tilt {}
+
+// Keys are known by their place on the keyboard, which Shift and Caps Lock don't change.
+var held_keys = Set<Text>()
+
+// A held key moves the stick by this much in a second.
+const key_speed = 0.8
+
+// After a stall, the plane doesn't leap ahead by more than this many seconds.
+const longest_frame = 0.25
 
 pub fn throw() {
   @flight = @note.flight(Random.below(1_000_000))
+  @stick = Tilt {}
   @phase = :flying
 }
 
-// A hidden tab gets no frames, so a longer gap than this counts as this long.
-const longest_frame = 0.25
+pub fn pause() {
+  if @phase == :flying { @phase = :paused }
+}
+
+pub fn resume() {
+  if @phase == :paused { @phase = :flying }
+}
+
+pub fn steer_to(tilt: Tilt) {
+  if @phase == :flying { @stick = tilt.limited() }
+}
+
+pub fn steer_by(change: Tilt) { steer_to(@stick + change) }
+
+pub table push_of(key: Str) -> Tilt? {
+  "ArrowLeft" or "KeyA"  => Tilt { roll: -1.0 }
+  "ArrowRight" or "KeyD" => Tilt { roll: 1.0 }
+  "ArrowUp" or "KeyW"    => Tilt { dive: 1.0 }
+  "ArrowDown" or "KeyS"  => Tilt { dive: -1.0 }
+  else                   => none
+}
+
+pub fn hold_key(key: Str) { @held_keys.add(key) }
+pub fn release_key(key: Str) { @held_keys.swap_remove(key) }
+
+// A key that's let go in another window is never reported, and nobody is watching the plane.
+task pause_when_left {
+  loop {
+    await Window.wait_for(["blur"])
+    @held_keys = Set<Text>()
+    pause()
+  }
+}
 
 task fly {
   run while @phase == :flying
@@ -23,8 +66,13 @@ task fly {
   var last_frame = await Window.next_frame()
   while not @flight.has_arrived() {
     now = await Window.next_frame()
-    @flight.advance(min((now - last_frame) / 1000.0, longest_frame), @stick)
+    seconds = min((now - last_frame) / 1000.0, longest_frame)
     last_frame = now
+    for key in @held_keys {
+      if push_of(key) is some(push) { steer_by(push * (key_speed * seconds)) }
+    }
+
+    @flight.advance(seconds, @stick)
   }
 
   @phase = :ready

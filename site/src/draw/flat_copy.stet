@@ -37,10 +37,14 @@ fn draw_folded_corner(pen: Pen, side: Int) {
   line(pen, nose, end)
   pen.set_line_dash(List<F64>())
 
+  pen.save()
+  pen.translate(middle + side * 215, 305)
+  pen.rotate(F64(side * shoulder).atan2(F64(middle)))
   pen.font = "italic 21px Georgia, serif"
   pen.text_align = :center
   pen.fill_style = "#75684c"
-  pen.fill_text("folded under", middle + side * 250, 50)
+  pen.fill_text("folded under", 0, 0)
+  pen.restore()
 }
 
 fn frame_exposed_words(pen: Pen, flight: Flight) {

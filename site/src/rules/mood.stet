@@ -1,5 +1,5 @@
 // How the recipient takes the words that arrive.
-import ./tone { tone_of }
+import ./tone { count_of, tone_of }
 
 // It takes this many kind words, and no rude one, to be forgiven outright.
 pub const kind_enough = 5
@@ -23,7 +23,7 @@ pub fn mood_after(words: [Text]) -> Mood {
   // Washing everything out earns nothing.
   claim is_kind or result.hearts == 0
 
-  mood_for(words.count(word => tone_of(word) == :rude), words.count(word => tone_of(word) == :kind))
+  mood_for(count_of(:rude, words), count_of(:kind, words))
 }
 
 fn mood_for(rude: Size, kind: Size) -> Mood {

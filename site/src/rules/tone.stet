@@ -36,6 +36,8 @@ pub fn tone_of(word: Str) -> Tone {
   if kindnesses.has(spelling) { :kind } else { :plain }
 }
 
+pub fn count_of(tone: Tone, words: [Text]) -> Size { words.count(word => tone_of(word) == tone) }
+
 // A word in lower case, without the punctuation around it.
 pub fn bare(word: Str) -> Text {
   var spelling = "", pending = ""

@@ -1,0 +1,35 @@
+// The cards that lie over the town while the plane isn't flying.
+import icons { Icon }
+import ../game
+
+pub view Briefing() {
+  <section class="notice" aria-label="How to play">
+    <h2>"You shouldn't have written that."</h2>
+    <p>
+      "It's already folded, and bound for {game.note.recipient}'s window. Rain falls inside the blue "
+      "ring, on whichever part of the plane you dip. Wash out the "
+      <span class="rude">"rude words"</span>
+      " and keep the "
+      <span class="kind">"kind ones"</span>
+      " dry."
+    </p>
+    <footer>
+      <button class="primary" autofocus on.click={game.throw()}>
+        <Icon name={icons.send}/>
+        "Throw it"
+      </button>
+      <small class="for-mouse">"Point at a word, or use the arrow keys."</small>
+      <small class="for-touch">"Touch a word, or drag across the sky."</small>
+    </footer>
+  </section>
+}
+
+pub view Paused() {
+  <section class="notice" aria-label="Paused">
+    <h2>"The rain can wait."</h2>
+    <footer>
+      <button class="primary" autofocus on.click={game.resume()}>"Fly on"</button>
+      <button on.click={game.throw()}>"Start again"</button>
+    </footer>
+  </section>
+}
