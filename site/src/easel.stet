@@ -24,7 +24,7 @@ pub fn keep_drawing() {
     paper.lay(surface, ink)
     wet_patch.draw(surface, game.flight)
     flat_copy.draw(flat, surface, game.flight)
-    scene.draw(sky, surface, game.flight)
+    scene.draw(sky, surface, game.flight, game.note.hour)
     _ = await Window.next_frame()
   }
 }

@@ -2,6 +2,7 @@
 import browser
 import math { tau }
 import vectors { Vec2 }
+import ./light { Color, css }
 
 pub type Pen = CanvasRenderingContext2D
 pub type Pixel = Vec2<F64>
@@ -42,6 +43,17 @@ pub fn polygon(pen: Pen, corners: [Pixel], color: Str) {
 pub fn circle(pen: Pen, center: Pixel, radius: F64) {
   pen.begin_path()
   pen.arc(center.x, center.y, radius, 0, tau)
+}
+
+// A round patch of color that fades away to its edge.
+pub fn glow(pen: Pen, center: Pixel, radius: F64, color: Color, alpha: F64) {
+  gradient = pen.create_radial_gradient(center.x, center.y, 0, center.x, center.y, radius)
+  gradient.add_color_stop(0, css(color, alpha: alpha))
+  gradient.add_color_stop(0.4, css(color, alpha: alpha * 0.45))
+  gradient.add_color_stop(1, css(color, alpha: 0.0))
+  pen.fill_style = gradient
+  circle(pen, center, radius)
+  pen.fill()
 }
 
 pub fn line(pen: Pen, from: Pixel, to: Pixel) {

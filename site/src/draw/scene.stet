@@ -1,13 +1,29 @@
 // The view from behind the plane.
-import browser
+import vectors { vec3 }
 import ../rules/flight { Flight }
+import ../rules/notes { Hour }
+import ./camera { Camera, flying_height }
+import ./canal
+import ./far_window
+import ./houses
+import ./light { Light }
 import ./pen { Pen, fit }
 import ./plane
 import ./pose { Pose }
+import ./sky
 
-pub fn draw(pen: Pen, surface: Pen, flight: Flight) {
+pub fn draw(pen: Pen, surface: Pen, flight: Flight, hour: Hour) {
   size = fit(pen) else return
-  pen.fill_style = "#39456b"
-  pen.fill_rect(0, 0, size.x, size.y)
-  plane.draw(pen, surface, flight, Pose.of(flight, size))
+  pose = Pose.of(flight, size)
+  eye = vec3(2.5 * pose.tilt.roll, flying_height - 1.5 * pose.tilt.dive, flight.distance)
+  camera = Camera { size, eye, light: Light.at(hour) }
+  end = flight.route.length + far_window.setback
+
+  sky.draw(pen, camera)
+  canal.draw_water(pen, camera, end)
+  sky.draw_skyline(pen, camera)
+  houses.draw(pen, camera)
+  far_window.draw(pen, camera, end)
+  canal.draw_banks(pen, camera, end)
+  plane.draw(pen, surface, flight, pose)
 }
