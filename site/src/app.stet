@@ -4,6 +4,7 @@ import ./easel
 import ./game
 import ./views/cards
 import ./views/desk { Desk }
+import ./views/forecast { Forecast }
 
 view Page() {
   <main
@@ -21,6 +22,7 @@ view Page() {
         on.pointerdown={if not event.touch { controls.point_at_sky(event) }}
         on.pointermove={controls.point_at_sky(event)}
       ></canvas>
+      if game.phase == :flying { <Forecast/> }
     </div>
     <div class="cards">
       match game.phase {

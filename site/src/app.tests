@@ -86,3 +86,24 @@ test "starting again gives a dry letter and a level plane" {
   expect tallies(tab) == ["4 of 4", "5 of 5"] and water(tab) == ["0 drops", "0 drops"]
   expect exposed(tab) == "will · never"
 }
+
+test "the forecast shows the showers, and where the plane is among them" {
+  tab = open_game()
+  tab.click("Throw it")
+  wait(1s)
+  expect tab.texts(css(".forecast p")) == ["Drizzle ahead"]
+
+  // The route is 274 m, and its last shower runs from 194 m to 239 m.
+  route = tab.bounding_box(css(".route"))
+  shower = tab.bounding_box(css(".rain.shower"))
+  expect tab.count(css(".rain.drizzle")) == 2
+  expect ((shower.x - route.x) / route.width).is_near(194.0 / 274.0, 0.005)
+  expect (shower.width / route.width).is_near(45.0 / 274.0, 0.005)
+
+  wait(4s)
+  expect tab.texts(css(".forecast p")) == ["Drizzle"]
+  plane = tab.bounding_box(css(".route .plane"))
+  expect ((plane.x + plane.width / 2.0 - route.x) / route.width).is_near(49.0 / 274.0, 0.01)
+  tab.click("Pause")
+  expect tab.is_visible("The rain can wait.")
+}

@@ -43,7 +43,7 @@ pub fn lay_part(pen: Pen, paper: Pen, part: Area) {
 pub fn paint(paper: Pen, letter: Letter) {
   paper.fill_style = paper_color
   paper.fill_rect(0, 0, sheet.width, sheet.height)
-  for number, mark in letter.marks { paint_mark(paper, letter, mark, number) }
+  paint_marks(paper, letter)
   for word in letter.words { paint_word(paper, word) }
 }
 
@@ -53,10 +53,21 @@ table ink(tone: Tone) -> Literal {
   :plain => "38 48 92"
 }
 
-// A drop that lands on a word takes up some of its ink.
-fn paint_mark(paper: Pen, letter: Letter, mark: Spot, number: Int) {
-  word = letter.words.first_where(it => it.is_splashed_from(mark))
-  color = word.map(it => ink(tone_of(it.text))) else "84 128 170"
+// A drop that lands on a word takes up some of its ink, for as long as there's any left.
+fn paint_marks(paper: Pen, letter: Letter) {
+  var ink_left = List.filled(letter.words.size, drops_to_wash)
+  for number, mark in letter.marks {
+    var color = "84 128 170"
+    if letter.words.find_where(word => word.is_splashed_from(mark)) is some(i) and ink_left[i] > 0 {
+      ink_left[i] -= 1
+      color = ink(tone_of(letter.words[i].text))
+    }
+
+    paint_mark(paper, mark, color, number)
+  }
+}
+
+fn paint_mark(paper: Pen, mark: Spot, color: Str, number: Int) {
   circle(paper, at(mark), 7.0 + 4.0 * scatter(number, 0))
   paper.fill_style = "rgb({color} / 0.17)"
   paper.fill()

@@ -10,20 +10,24 @@ import ./light { Light }
 import ./pen { Pen, fit }
 import ./plane
 import ./pose { Pose }
+import ./rain
 import ./sky
 
 pub fn draw(pen: Pen, surface: Pen, flight: Flight, hour: Hour) {
   size = fit(pen) else return
   pose = Pose.of(flight, size)
   eye = vec3(2.5 * pose.tilt.roll, flying_height - 1.5 * pose.tilt.dive, flight.distance)
-  camera = Camera { size, eye, light: Light.at(hour) }
+  gloom = rain.gloom_at(flight.route, flight.distance)
+  camera = Camera { size, eye, light: Light.at(hour).dimmed(gloom) }
   end = flight.route.length + far_window.setback
 
-  sky.draw(pen, camera)
+  sky.draw(pen, camera, gloom)
+  rain.draw_clouds(pen, camera, flight.route)
   canal.draw_water(pen, camera, end)
   sky.draw_skyline(pen, camera)
   houses.draw(pen, camera)
   far_window.draw(pen, camera, end)
   canal.draw_banks(pen, camera, end)
+  rain.draw_streaks(pen, camera, gloom)
   plane.draw(pen, surface, flight, pose)
 }

@@ -5,7 +5,7 @@ import ./camera { Camera }
 import ./light { css }
 import ./pen { Pen, Pixel, circle, glow, outline, scatter }
 
-pub fn draw(pen: Pen, camera: Camera) {
+pub fn draw(pen: Pen, camera: Camera, gloom: F64) {
   Camera { size, light, .. } = camera
   horizon = camera.vanishing_point().y
   gradient = pen.create_linear_gradient(0, 0, 0, horizon)
@@ -15,9 +15,9 @@ pub fn draw(pen: Pen, camera: Camera) {
   pen.fill_rect(0, 0, size.x, horizon + 1.0)
 
   sun = vec2(size.x * 0.2, horizon * 0.6)
-  glow(pen, sun, size.y * 0.3, light.sun, 0.4)
+  glow(pen, sun, size.y * 0.3, light.sun, 0.4 * (1.0 - gloom))
   circle(pen, sun, size.y * 0.034)
-  pen.fill_style = css(light.sun, alpha: 0.9)
+  pen.fill_style = css(light.sun, alpha: 0.9 * (1.0 - gloom).powi(2))
   pen.fill()
 }
 
