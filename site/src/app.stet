@@ -2,6 +2,7 @@
 import ./controls
 import ./easel
 import ./game
+import ./views/arrival { Arrival }
 import ./views/cards
 import ./views/desk { Desk }
 import ./views/forecast { Forecast }
@@ -29,6 +30,7 @@ view Page() {
         :ready => <cards.Briefing/>
         :flying => {}
         :paused => <cards.Paused/>
+        :arrived(delivery) => <Arrival delivery={delivery}/>
       }
     </div>
     <Desk/>

@@ -1,30 +1,63 @@
-// Keeps the canvases up to date with the game, a frame at a time.
+// Keeps the canvases up to date with the game.
 import browser
 import ./draw/flat_copy
 import ./draw/paper
+import ./draw/pen { Pen }
 import ./draw/scene
 import ./draw/wet_patch
 import ./game
+import ./rules/flight { Flight }
+import ./rules/mood { Mood }
+
+// `ink` has the letter and its marks. `surface` is that with the ring and the splashes on top, and
+// both of the pictures are cut from it.
+data Pens { ink: Pen, surface: Pen, flat: Pen, sky: Pen }
+
+fn find_pens() -> Pens? {
+  Pens {
+    ink: try paper.new(),
+    surface: try paper.new(),
+    flat: try document.element("canvas#flat-copy").get_context("2d"),
+    sky: try document.element("canvas#sky").get_context("2d"),
+  }
+}
 
 pub fn keep_drawing() {
-  ink = paper.new() else return
-  surface = paper.new() else return
-  flat = document.element("canvas#flat-copy").get_context("2d") else return
-  sky = document.element("canvas#sky").get_context("2d") else return
-  var shown = game.flight.letter
-  paper.paint(ink, shown)
+  pens = find_pens() else return
+  var inked = game.flight.letter
+  paper.paint(pens.ink, inked)
   loop {
     // The letter changes far less often than the picture around it.
-    if shown != game.flight.letter {
-      shown = game.flight.letter
-      paper.paint(ink, shown)
+    if inked != game.flight.letter {
+      inked = game.flight.letter
+      paper.paint(pens.ink, inked)
     }
 
-    // Both pictures are cut from this one surface.
-    paper.lay(surface, ink)
-    wet_patch.draw(surface, game.flight)
-    flat_copy.draw(flat, surface, game.flight)
-    scene.draw(sky, surface, game.flight, game.note.hour)
-    _ = await Window.next_frame()
+    paper.lay(pens.surface, pens.ink)
+    wet_patch.draw(pens.surface, game.flight)
+    flat_copy.draw(pens.flat, pens.surface, game.flight)
+    scene.draw(pens.sky, pens.surface, game.flight, game.note.hour, game.mood)
+    await next_change(pens)
+  }
+}
+
+// Nothing is drawn while nothing moves, which spares a phone's battery.
+fn next_change(pens: Pens) {
+  drawn = what_shows(pens)
+  while what_shows(pens) == drawn { _ = await Window.next_frame() }
+}
+
+data Sight { flight: Flight, mood: Mood?, sizes: [Int; 3], density: F64 }
+
+fn what_shows(pens: Pens) -> Sight {
+  Sight {
+    flight: game.flight,
+    mood: game.mood,
+    sizes: [
+      pens.sky.canvas.client_width,
+      pens.sky.canvas.client_height,
+      pens.flat.canvas.client_width,
+    ],
+    density: window.device_pixel_ratio,
   }
 }

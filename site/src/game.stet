@@ -1,12 +1,26 @@
 // The state of the game, and the only code that changes it.
 import ./rules/flight { Tilt }
+import ./rules/mood { Mood }
 import ./rules/notes { Note }
+import ./rules/reply { Delivery, deliver }
 
-pub type Phase = ready | flying | paused
+pub type Phase = ready | flying | paused | arrived(Delivery)
 
 pub var phase = Phase.ready
 pub var note: Note = notes.all[0]
 pub var flight = notes.all[0].flight(0)
+
+// How many of the delivered words have been read out. One more than all of them is the pause before
+// the reply.
+pub var words_read = 0
+
+pub live is_answered = @phase is :arrived(delivery) and @words_read > delivery.words.size
+
+pub live mood: Mood? = if @phase is :arrived(delivery) and @is_answered {
+  delivery.reply.mood
+} else {
+  none
+}
 
 // The stick stays where it's put, so that a word can be held in the rain.
 var stick = Tilt {}
@@ -19,6 +33,9 @@ const key_speed = 0.8
 
 // After a stall, the plane doesn't leap ahead by more than this many seconds.
 const longest_frame = 0.25
+
+const time_to_unfold = 600ms
+const time_for_a_word = 240ms
 
 pub fn throw() {
   @flight = @note.flight(Random.below(1_000_000))
@@ -75,5 +92,20 @@ task fly {
     @flight.advance(seconds, @stick)
   }
 
-  @phase = :ready
+  @words_read = 0
+  @phase = :arrived(deliver(@flight.letter))
+}
+
+task read_out {
+  run while @phase is :arrived(_) and not @is_answered
+
+  await sleep(time_to_unfold)
+  loop {
+    @words_read += 1
+    await sleep(time_for_a_word)
+  }
+}
+
+pub fn skip_reading() {
+  if @phase is :arrived(delivery) { @words_read = delivery.words.size + 1 }
 }

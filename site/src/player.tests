@@ -1,5 +1,5 @@
 // What the page tests do and look at.
-import test_tabs { BrowserTab, TestColor, css, open_blank_tab }
+import test_tabs { BrowserTab, TestColor, becomes_true, css, open_blank_tab }
 
 // Few frames keep a whole flight quick, and the plane handles the same.
 pub fn open_game() -> BrowserTab {
@@ -24,3 +24,20 @@ pub fn flat_color(tab: BrowserTab, x: Int, y: Int) -> TestColor {
 pub fn exposed(tab: BrowserTab) -> Text { tab.texts(css(".exposed span")).join("") }
 pub fn tallies(tab: BrowserTab) -> List<Text> { tab.texts(css(".tallies dd")) }
 pub fn water(tab: BrowserTab) -> List<Text> { tab.texts(css(".water b")) }
+
+pub fn read_out(tab: BrowserTab) -> Text { tab.texts(css(".reading span:not(.unread)")).join(" ") }
+pub fn reply(tab: BrowserTab) -> List<Text> { tab.texts(css("#reply p")) }
+
+pub fn wait_to_arrive(tab: BrowserTab) {
+  expect becomes_true(60s, () => tab.is_visible("Skip to the reply"))
+}
+
+// Holds each of the first note's rude words in the rain until it's gone, and then dips the nose.
+pub fn wash_the_cake_note(tab: BrowserTab) {
+  for i, (x, y) in [(465, 308), (290, 364), (432, 420), (470, 476)] {
+    point_at_sheet(tab, x, y)
+    expect becomes_true(10s, () => tallies(tab)[0] == "{3 - i} of 4")
+  }
+
+  point_at_sheet(tab, 380, 40)
+}

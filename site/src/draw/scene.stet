@@ -1,6 +1,7 @@
 // The view from behind the plane.
 import vectors { vec3 }
 import ../rules/flight { Flight }
+import ../rules/mood { Mood }
 import ../rules/notes { Hour }
 import ./camera { Camera, flying_height }
 import ./canal
@@ -13,7 +14,8 @@ import ./pose { Pose }
 import ./rain
 import ./sky
 
-pub fn draw(pen: Pen, surface: Pen, flight: Flight, hour: Hour) {
+// `mood` is the recipient's, once they've read the letter.
+pub fn draw(pen: Pen, surface: Pen, flight: Flight, hour: Hour, mood: Mood?) {
   size = fit(pen) else return
   pose = Pose.of(flight, size)
   eye = vec3(2.5 * pose.tilt.roll, flying_height - 1.5 * pose.tilt.dive, flight.distance)
@@ -26,8 +28,8 @@ pub fn draw(pen: Pen, surface: Pen, flight: Flight, hour: Hour) {
   canal.draw_water(pen, camera, end)
   sky.draw_skyline(pen, camera)
   houses.draw(pen, camera)
-  far_window.draw(pen, camera, end)
+  far_window.draw(pen, camera, end, mood)
   canal.draw_banks(pen, camera, end)
   rain.draw_streaks(pen, camera, gloom)
-  plane.draw(pen, surface, flight, pose)
+  if not flight.has_arrived() { plane.draw(pen, surface, flight, pose) }
 }

@@ -1,0 +1,40 @@
+.arrival {
+  align-self: end;
+  justify-self: center;
+  display: grid;
+  grid-template-columns: repeat(auto-fill, minmax(min(18rem, 100%), 1fr));
+  align-items: end;
+  gap: 12px;
+  width: min(100%, 52rem);
+}
+
+section { display: grid; gap: 8px; padding: 14px 18px; border-radius: 12px; animation: rise 0.45s both; }
+h2 { font: 600 0.75rem var(--font-sans); letter-spacing: 0.08em; text-transform: uppercase; }
+blockquote { margin: 0; padding: 0; border: 0; color: inherit; font: 1.05rem / 1.4 var(--font-heading); overflow-wrap: anywhere; }
+
+.reading { background: rgb(21 26 43 / 0.9); color: var(--paper); }
+.reading h2 { color: var(--mist); }
+.reading blockquote { font-size: 1.15rem; }
+.reading button { justify-self: start; }
+.reading span { transition: opacity 0.25s; }
+.unread { visibility: hidden; opacity: 0; }
+.rude { color: var(--rude); text-decoration: underline wavy 1px; text-underline-offset: 3px; }
+.kind { color: var(--kind); }
+
+.answer { border-radius: 3px; background: var(--paper); color: var(--ink); box-shadow: 0 8px 28px rgb(0 0 0 / 0.45); }
+.answer h2 { color: #75684c; }
+.answer blockquote { font-style: italic; }
+.answer blockquote p { margin: 0 0 3px; animation: write 0.6s both; }
+.verdict { display: flex; align-items: center; gap: 8px; }
+.verdict .hearts { font-size: 1.35rem; }
+
+.hearts, .hearts span { display: inline-flex; gap: 1px; color: #8f8fa0; }
+.hearts .won { color: #e8505f; }
+.won :global(svg) { fill: currentColor; }
+
+@keyframes rise { from { opacity: 0; translate: 0 14px; } }
+@keyframes write { from { clip-path: inset(0 100% 0 0); } to { clip-path: inset(0); } }
+
+@media (prefers-reduced-motion: reduce) {
+  section, .answer blockquote p { animation: none; }
+}

@@ -1,0 +1,50 @@
+// What happens at the far window: the letter is read out, and then it's answered.
+import icons { Icon }
+import ../game
+import ../rules/reply { Delivery, Reply }
+import ../rules/tone { tone_of }
+
+pub view Arrival(delivery: Delivery) {
+  <div class="arrival">
+    <section class="reading" aria-label="The letter, as it arrived">
+      <h2>"{game.note.recipient} reads it out"</h2>
+      <blockquote>
+        if delivery.words.is_empty() { "…" }
+        for i, word in delivery.words key i {
+          <span class={tone_of(word).name} class.unread={i >= game.words_read}>{word}</span>
+          " "
+        }
+      </blockquote>
+      if not game.is_answered {
+        <button class="small" on.click={game.skip_reading()}>"Skip to the reply"</button>
+      }
+    </section>
+    if game.is_answered { <Answer reply={delivery.reply}/> }
+  </div>
+}
+
+view Answer(reply: Reply) {
+  <section class="answer light" aria-label="The reply">
+    <h2>"{game.note.recipient} writes back"</h2>
+    <blockquote id="reply">
+      for i, line in reply.lines key i { <p style.animation-delay="{i * 350}ms">{line}</p> }
+    </blockquote>
+    <p class="verdict">
+      <Hearts count={reply.mood.hearts}/>
+      <b>{reply.mood.verdict}</b>
+    </p>
+    <footer>
+      <button class="primary" autofocus aria-describedby="reply" on.click={game.throw()}>
+        "Try again"
+      </button>
+    </footer>
+  </section>
+}
+
+pub view Hearts(count: Int) {
+  <span class="hearts" role="img" aria-label="{count} of 3 hearts">
+    for heart in 0..3 {
+      <span class.won={heart < count}><Icon name={icons.heart}/></span>
+    }
+  </span>
+}

@@ -1,0 +1,54 @@
+import test_tabs { css, role, wait }
+import ../player { open_game, point_at_sheet, read_out, reply, wait_to_arrive, wash_the_cake_note }
+
+with test_tabs
+
+test "a letter that's washed clean is read out word by word, and forgiven" {
+  set_time_limit(120s)
+  tab = open_game()
+  tab.click("Throw it")
+  wash_the_cake_note(tab)
+  wait(500ms)
+  expect tab.has_text(css(".forecast p"), "Nothing rude is left")
+  wait_to_arrive(tab)
+  expect read_out(tab) == ""
+  wait(1200ms)
+  expect read_out(tab) == "Dear Sam, you" and reply(tab).is_empty()
+
+  wait(10s)
+  expect read_out(tab)
+    == "Dear Sam, you ate my cake, you wonderful friend. I will forgive you. Bring "
+      + "your face round on Sunday, and I shall bake you another. Love, your hungry flatmate, Jo"
+  expect reply(tab) == [
+    "Oh! I have read this three times.",
+    "You wrote “dear” and “love”, and I thought you were cross with me.",
+    "I am sorry about the cake. It was, for what it's worth, magnificent.",
+    "Sunday it is. I'll bring the eggs.",
+    "I'm drying it on the stove, to keep forever.",
+  ]
+  expect tab.texts(css(".verdict b")) == ["All is forgiven"]
+  expect tab.name_of(css(".verdict .hearts")) == "3 of 3 hearts"
+}
+
+test "a letter that's kept dry arrives as it was written, and can be tried again" {
+  set_time_limit(120s)
+  tab = open_game()
+  tab.click("Throw it")
+  point_at_sheet(tab, 380, 20)
+  wait_to_arrive(tab)
+  tab.click("Skip to the reply")
+  expect tab.texts(css(".reading .rude")) == ["greedy,", "thieving,", "never", "stupid"]
+  expect reply(tab) == [
+    "How dare you.",
+    "“Greedy”? It was one slice. It was a large slice, but it was one.",
+    "“Stupid”? It is the only face I have.",
+    "I am closing this window.",
+  ]
+  expect tab.name_of(css(".verdict .hearts")) == "0 of 3 hearts"
+
+  // Escape mustn't send a plane that has landed back into the air.
+  tab.press("escape")
+  expect tab.is_visible("Furious")
+  tab.click("Try again")
+  expect reply(tab).is_empty() and tab.is_visible("Drizzle ahead")
+}
