@@ -6,6 +6,7 @@ import ./views/arrival { Arrival }
 import ./views/cards
 import ./views/desk { Desk }
 import ./views/forecast { Forecast }
+import ./views/note_picker { NotePicker }
 
 view Page() {
   <main
@@ -14,7 +15,10 @@ view Page() {
     on.keydown={controls.press_key(event)}
     on.keyup={game.release_key(event.code)}
   >
-    <header><h1>"A Letter in the Rain"</h1></header>
+    <header>
+      <h1>"A Letter in the Rain"</h1>
+      <NotePicker/>
+    </header>
     <div class="stage">
       <canvas
         id="sky"
@@ -27,7 +31,7 @@ view Page() {
     </div>
     <div class="cards">
       match game.phase {
-        :ready => <cards.Briefing/>
+        :ready => <cards.Briefing key={game.note.text}/>
         :flying => {}
         :paused => <cards.Paused/>
         :arrived(delivery) => <Arrival delivery={delivery}/>

@@ -1,4 +1,5 @@
 // The state of the game, and the only code that changes it.
+import ./progress
 import ./rules/flight { Tilt }
 import ./rules/mood { Mood }
 import ./rules/notes { Note }
@@ -36,6 +37,12 @@ const longest_frame = 0.25
 
 const time_to_unfold = 600ms
 const time_for_a_word = 240ms
+
+pub fn choose(chosen: Note) {
+  @note = chosen
+  @flight = chosen.flight(0)
+  @phase = :ready
+}
 
 pub fn throw() {
   @flight = @note.flight(Random.below(1_000_000))
@@ -92,8 +99,14 @@ task fly {
     @flight.advance(seconds, @stick)
   }
 
+  arrive()
+}
+
+fn arrive() {
+  delivery = deliver(@flight.letter)
+  progress.record(@note, delivery.reply.mood.hearts)
   @words_read = 0
-  @phase = :arrived(deliver(@flight.letter))
+  @phase = :arrived(delivery)
 }
 
 task read_out {

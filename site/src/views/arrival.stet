@@ -24,6 +24,8 @@ pub view Arrival(delivery: Delivery) {
 }
 
 view Answer(reply: Reply) {
+  live should_move_on = reply.mood.hearts >= 2 and game.note.next() is not none
+
   <section class="answer light" aria-label="The reply">
     <h2>"{game.note.recipient} writes back"</h2>
     <blockquote id="reply">
@@ -33,8 +35,21 @@ view Answer(reply: Reply) {
       <Hearts count={reply.mood.hearts}/>
       <b>{reply.mood.verdict}</b>
     </p>
-    <footer>
-      <button class="primary" autofocus aria-describedby="reply" on.click={game.throw()}>
+    <footer role="group" aria-label="What next" aria-describedby="reply">
+      if game.note.next() is some(next) {
+        <button
+          class.primary={@should_move_on}
+          autofocus={@should_move_on}
+          on.click={game.choose(next)}
+        >
+          "Next note"
+        </button>
+      }
+      <button
+        class.primary={not @should_move_on}
+        autofocus={not @should_move_on}
+        on.click={game.throw()}
+      >
         "Try again"
       </button>
     </footer>
