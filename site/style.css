@@ -33,6 +33,7 @@ html, body { background: var(--night); }
 
 .game > header { grid-area: header; display: flex; flex-wrap: wrap; align-items: center; gap: 8px 14px; }
 h1 { margin: 0 auto 0 0; font-size: 1.7rem; font-style: italic; font-weight: 400; color: var(--paper); }
+dialog { background: var(--panel); }
 canvas { display: block; width: 100%; touch-action: none; cursor: crosshair; }
 
 .stage { grid-area: stage; position: relative; overflow: hidden; border-radius: 14px; }
@@ -53,7 +54,7 @@ canvas { display: block; width: 100%; touch-action: none; cursor: crosshair; }
   line-height: 1.45;
 }
 
-.notice h2 { font-size: 1.5rem; font-weight: 400; color: var(--paper); }
+.notice h2 { font: 1.5rem var(--font-heading); color: var(--paper); }
 .cards footer { display: flex; flex-wrap: wrap; align-items: center; gap: 8px 12px; }
 .cards footer small { color: var(--mist); font-size: 0.875rem; }
 .notice .rude { color: var(--rude); text-decoration: underline wavy 1px; text-underline-offset: 3px; }

@@ -4,6 +4,7 @@ import ./easel
 import ./game
 import ./views/arrival { Arrival }
 import ./views/cards
+import ./views/composer { Composer }
 import ./views/desk { Desk }
 import ./views/forecast { Forecast }
 import ./views/note_picker { NotePicker }
@@ -18,6 +19,7 @@ view Page() {
     <header>
       <h1>"A Letter in the Rain"</h1>
       <NotePicker/>
+      <Composer/>
     </header>
     <div class="stage">
       <canvas

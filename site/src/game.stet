@@ -50,7 +50,9 @@ pub fn throw() {
   @phase = :flying
 }
 
+// A key that's let go in a dialog or another window is never reported, so this lets go of them all.
 pub fn pause() {
+  @held_keys = Set<Text>()
   if @phase == :flying { @phase = :paused }
 }
 
@@ -75,11 +77,9 @@ pub table push_of(key: Str) -> Tilt? {
 pub fn hold_key(key: Str) { @held_keys.add(key) }
 pub fn release_key(key: Str) { @held_keys.swap_remove(key) }
 
-// A key that's let go in another window is never reported, and nobody is watching the plane.
 task pause_when_left {
   loop {
     await Window.wait_for(["blur"])
-    @held_keys = Set<Text>()
     pause()
   }
 }
@@ -104,7 +104,7 @@ task fly {
 
 fn arrive() {
   delivery = deliver(@flight.letter)
-  progress.record(@note, delivery.reply.mood.hearts)
+  if notes.all.has(@note) { progress.record(@note, delivery.reply.mood.hearts) }
   @words_read = 0
   @phase = :arrived(delivery)
 }

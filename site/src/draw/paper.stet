@@ -144,7 +144,7 @@ fn print_unknown(paper: Pen, text: Str, color: Str) {
     if handwriting.glyph(character) is none {
       paper.font = "20px sans-serif"
       paper.fill_style = color
-      paper.fill_text("{character}", x, 0, handwriting.unknown_width - 1)
+      paper.fill_text("{character}", x, 0, handwriting.advance(character) - 1)
     }
 
     x += handwriting.advance(character)

@@ -1,5 +1,6 @@
 // The writer's hand. Each character is a few pen strokes, so a word has the same width in every
 // browser, and the rules know exactly where it lies.
+import unicode
 
 // The strokes are an SVG path. The baseline is at 0, an x reaches up to -10, and an l to -18.
 pub data Glyph { width: Int, strokes: Str }
@@ -7,10 +8,10 @@ pub data Glyph { width: Int, strokes: Str }
 // A glyph's unit is this many tenths of the sheet's.
 pub const scale_in_tenths = 18
 
-// A character that the hand doesn't know is printed in a font, and squeezed into this width.
-pub const unknown_width = 12
-
-pub fn advance(character: Char) -> Int { glyph(character)?.width else unknown_width }
+// A character that the hand doesn't know is printed in a font, and squeezed into a fixed width.
+pub fn advance(character: Char) -> Int {
+  glyph(character)?.width else if unicode.char_width(character) == 2 { 24 } else { 12 }
+}
 
 // How wide a word is on the sheet.
 pub fn width_of(word: Str) -> Int {
@@ -103,3 +104,4 @@ table shape(character: Char) -> (Int, Literal)? {
 
 expect width_of("rain") == (8 + 11 + 6 + 11) * 18 / 10
 expect width_of("é") == 21 and glyph('é') is none
+expect width_of("雨") == 43

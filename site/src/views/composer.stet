@@ -1,0 +1,66 @@
+// The button and the dialog for writing a note of one's own.
+import icons { Icon }
+import unicode
+import widgets/dialog
+import ../game
+import ../rules/mood { kind_enough }
+import ../rules/own_note { compose }
+import ../rules/tone { Tone, bare, tone_of }
+
+// A draft outlasts the dialog, so that it can be reworded after a flight.
+var recipient = ""
+var text = ""
+var is_open = false
+
+live draft = compose(@recipient, @text)
+
+fn open() {
+  game.pause()
+  @is_open = true
+}
+
+fn fold_it() {
+  :ready(note) = @draft else return
+  @is_open = false
+  game.choose(note)
+}
+
+pub view Composer() {
+  <button class="ghost" aria-label="Write your own" on.click={open()}>
+    <Icon name={icons.pen_line}/>
+    <span class="wide-only">"Write your own"</span>
+  </button>
+  if @is_open {
+    <dialog.Dialog aria-label="Your own note" on.close={@is_open = false}>
+      <form on.submit={fold_it()}>
+        <h2>"Get it off your chest"</h2>
+        <label>"To" <input maxlength="20" autocomplete="off" value={edit @recipient}/></label>
+        <label>"Note" <textarea rows="4" maxlength="400" value={edit @text}></textarea></label>
+        <dl>
+          <Noticed label="Rude words" tone={:rude}/>
+          <Noticed label="Kind words" tone={:kind}/>
+        </dl>
+        <p class="muted" role="status">
+          match @draft {
+            :flawed(flaw) => "{flaw.advice}"
+            :ready(_) => "Being forgiven takes {kind_enough} kind words, and no rude ones."
+          }
+        </p>
+        <footer>
+          <button type="button" on.click={@is_open = false}>"Cancel"</button>
+          <button class="primary" disabled={@draft is :flawed(_)}>"Fold it"</button>
+        </footer>
+      </form>
+    </dialog.Dialog>
+  }
+}
+
+// The recipient only knows some words, so the writer is shown which of theirs count.
+view Noticed(label: Str, tone: Tone) {
+  live words = unicode.words(@text).filter(word => tone_of(word) == tone).map(word => bare(word))
+
+  <dt>{label}</dt>
+  <dd class={tone.name}>
+    if @words.is_empty() { "none yet" } else { {@words.join(", ")} }
+  </dd>
+}

@@ -1,0 +1,50 @@
+import test_tabs { css, wait }
+import ../player { open_game, point_at_sheet, read_out, reply, tallies, wait_to_arrive, water }
+
+with test_tabs
+
+test "a note of one's own is flown and answered like the others" {
+  set_time_limit(120s)
+  tab = open_game()
+  tab.click("Write your own")
+  tab.type("To", " Zoë ")
+  tab.type("Note", "Zoë, you lazy, lovely <b>thing</b>")
+  expect tab.texts(css("dialog dd")) == ["lazy", "lovely"]
+  tab.click("Fold it")
+  expect tallies(tab) == ["1 of 1", "1 of 1"]
+  tab.click("Throw it")
+  point_at_sheet(tab, 380, 10)
+  wait_to_arrive(tab)
+  tab.click("Skip to the reply")
+  expect read_out(tab) == "Zoë, you lazy, lovely <b>thing</b>" and tab.is_visible("Zoë writes back")
+  expect reply(tab)[1] == "“Lazy”? I shall remember that."
+  expect not tab.is_visible("Next note") and tab.stored(:local, "progress") is none
+}
+
+test "a note can't be folded until it has words that fit, and someone to go to" {
+  tab = open_game()
+  tab.click("Write your own")
+  expect tab.is_disabled("Fold it") and tab.is_visible("Write something that you'll regret.")
+  tab.type("Note", "You oaf")
+  tab.press_in("To", "enter")
+  expect tab.is_disabled("Fold it") and tab.is_visible("Say who it's for.")
+  tab.type("To", "Al")
+  expect tab.is_enabled("Fold it")
+  tab.type("Note", "oaf ".repeat(90))
+  expect tab.is_disabled("Fold it")
+  expect tab.is_visible("That won't fit on the plane. Take some of it back.")
+}
+
+test "writing pauses a flight, and canceling keeps both the flight and the draft" {
+  tab = open_game()
+  tab.click("Throw it")
+  wait(1s)
+  tab.click("Write your own")
+  tab.type("Note", "You oaf")
+  tab.press_in("Note", "p")
+  wait(5s)
+  tab.press("escape")
+  expect tab.is_visible("Fly on") and water(tab) == ["0 drops", "0 drops"]
+  tab.click("Write your own")
+  expect tab.value("Note").starts_with("You oaf")
+}
