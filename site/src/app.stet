@@ -1,7 +1,9 @@
 // A game in which a paper plane is flown through the rain, to wash the rude words off it.
+import icons { Icon }
 import ./controls
 import ./easel
 import ./game
+import ./sound
 import ./views/arrival { Arrival }
 import ./views/cards
 import ./views/composer { Composer }
@@ -20,6 +22,14 @@ view Page() {
       <h1>"A Letter in the Rain"</h1>
       <NotePicker/>
       <Composer/>
+      <button
+        class="icon ghost"
+        aria-label="Sound"
+        aria-pressed={sound.is_on}
+        on.click={sound.toggle()}
+      >
+        <Icon name={if sound.is_on { icons.volume_2 } else { icons.volume_x }}/>
+      </button>
     </header>
     <div class="stage">
       <canvas
