@@ -1,4 +1,4 @@
-import test_tabs { css, role, wait }
+import test_tabs { css, wait }
 import ../player { open_game, point_at_sheet, read_out, reply, wait_to_arrive, wash_the_cake_note }
 
 with test_tabs
