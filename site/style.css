@@ -66,18 +66,29 @@ canvas { display: block; width: 100%; touch-action: none; cursor: crosshair; }
   .for-mouse { display: none; }
 }
 
-@media (max-width: 760px) and (orientation: portrait) {
+/* In a tall window they're stacked, and the town takes whatever height the flat copy leaves. */
+@media (orientation: portrait) {
   .game {
-    grid-template: "header" auto "stage" clamp(170px, 100dvh - 92vw - 200px, 400px) "cards" auto "desk" auto / minmax(0, 1fr);
-    align-content: start;
+    grid-template: "header" auto "stage" minmax(170px, 1fr) "cards" auto "desk" auto / minmax(0, 1fr);
     gap: 0;
     height: auto;
-    padding: 8px 10px;
+    min-height: 100dvh;
+    padding: 6px 10px 10px;
   }
 
-  h1 { font-size: 1.3rem; }
-  .stage { margin-block: 8px; }
+  .stage { margin-block: 6px 8px; }
   .cards { grid-area: cards; padding: 0 0 8px; overflow: visible; }
-  .notice { justify-self: stretch; padding: 12px 14px; background: var(--panel); font-size: 0.92rem; }
+  .notice { background: var(--panel); }
+}
+
+@media (max-width: 600px), (max-height: 500px) {
+  h1 { font-size: 1.3rem; }
+  .game > header { gap: 0 4px; }
+  .notice { padding: 12px 14px; font-size: 0.92rem; }
   .notice h2 { font-size: 1.2rem; }
+}
+
+@media (orientation: landscape) and (max-height: 500px) {
+  .game { grid-template-columns: minmax(0, 1fr) min(46vw, (100dvh - 105px) * 760 / 700); gap: 4px 10px; padding: 4px 10px 8px; }
+  .cards { padding: 8px; }
 }

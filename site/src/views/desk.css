@@ -20,3 +20,15 @@
 
 .exposed { overflow: hidden; color: var(--mist); text-align: center; text-overflow: ellipsis; white-space: nowrap; }
 .exposed span { color: var(--paper); }
+
+@media (orientation: portrait) {
+  .desk { justify-self: center; width: min(100%, 48dvh * 760 / 700); }
+}
+
+@media (max-width: 600px), (max-height: 500px) {
+  .desk, .tallies { gap: 6px; }
+  .tallies div { gap: 0 4px; padding: 4px 8px; }
+  .tallies dt { font-size: 0.72rem; }
+  .tallies dd { font-size: 0.9rem; }
+  .exposed { display: none; }
+}

@@ -9,7 +9,7 @@ button :global(svg) { width: 11px; height: 11px; }
   .numeral { display: inline; }
 }
 
-@media (max-width: 760px) and (orientation: portrait) {
+@media (max-width: 600px) {
   nav { order: 1; width: 100%; }
   button { flex: 1; flex-direction: row; gap: 4px; padding: 2px; }
 }
