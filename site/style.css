@@ -34,7 +34,8 @@ html, body { background: var(--night); }
 .game > header { grid-area: header; display: flex; flex-wrap: wrap; align-items: center; gap: 8px 14px; }
 h1 { margin: 0 auto 0 0; font-size: 1.7rem; font-style: italic; font-weight: 400; color: var(--paper); }
 dialog { background: var(--panel); }
-canvas { display: block; width: 100%; touch-action: none; cursor: crosshair; }
+canvas { display: block; width: 100%; }
+.flying canvas { touch-action: none; cursor: crosshair; }
 
 .stage { grid-area: stage; position: relative; overflow: hidden; border-radius: 14px; }
 #sky { position: absolute; height: 100%; }

@@ -14,6 +14,7 @@ import ./views/note_picker { NotePicker }
 view Page() {
   <main
     class="game dark"
+    class.flying={game.phase == :flying}
     on.mount={await easel.keep_drawing()}
     on.keydown={controls.press_key(event)}
     on.keyup={game.release_key(event.code)}

@@ -5,7 +5,7 @@ with test_tabs
 
 const dry_paper = TestColor { r: 251, g: 245, b: 230, a: 255 }
 
-test "nothing moves or gets wet until the plane is thrown" {
+test "nothing moves or gets wet until the flight starts" {
   tab = open_game()
   point_at_sheet(tab, 500, 532)
   wait(5s)
@@ -16,7 +16,7 @@ test "nothing moves or gets wet until the plane is thrown" {
 
 test "pointing at a rude word washes it out, and its wing takes the water" {
   tab = open_game()
-  tab.click("Throw it")
+  tab.click("Fly it")
   point_at_sheet(tab, 465, 308)
   wait(2s)
   expect exposed(tab) == "greedy,"
@@ -30,7 +30,7 @@ test "pointing at a rude word washes it out, and its wing takes the water" {
 
 test "a held key moves the ring, which stays put when the key is let go" {
   tab = open_game()
-  tab.click("Throw it")
+  tab.click("Fly it")
   wait(250ms)
   key = each("left", "a")
   tab.key_down(key)
@@ -42,7 +42,7 @@ test "a held key moves the ring, which stays put when the key is let go" {
 
 test "the mouse steers from over the town too" {
   tab = open_game()
-  tab.click("Throw it")
+  tab.click("Fly it")
   sky = tab.bounding_box(css("#sky"))
   tab.point_at(css("#sky"), sky.width * 0.48, sky.height * 0.78)
   wait(2s)
@@ -51,7 +51,7 @@ test "the mouse steers from over the town too" {
 
 test "a pause stops the rain, and pointing meanwhile doesn't move the stick" {
   tab = open_game()
-  tab.click("Throw it")
+  tab.click("Fly it")
   point_at_sheet(tab, 465, 308)
   wait(4s)
   tab.press("escape")
@@ -66,7 +66,7 @@ test "a pause stops the rain, and pointing meanwhile doesn't move the stick" {
 
 test "leaving the tab pauses the game, and lets go of the keys" {
   tab = open_game()
-  tab.click("Throw it")
+  tab.click("Fly it")
   tab.key_down("left")
   tab.hide()
   tab.show()
@@ -77,7 +77,7 @@ test "leaving the tab pauses the game, and lets go of the keys" {
 
 test "starting again gives a dry letter and a level plane" {
   tab = open_game()
-  tab.click("Throw it")
+  tab.click("Fly it")
   point_at_sheet(tab, 465, 308)
   wait(5s)
   tab.press("p")
@@ -89,7 +89,7 @@ test "starting again gives a dry letter and a level plane" {
 
 test "the forecast shows the showers, and where the plane is among them" {
   tab = open_game()
-  tab.click("Throw it")
+  tab.click("Fly it")
   wait(1s)
   expect tab.texts(css(".forecast p")) == ["Drizzle ahead"]
 

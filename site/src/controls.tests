@@ -15,7 +15,7 @@ fn open_on_a_phone(width: Int, height: Int) -> BrowserTab {
 test "both pictures and the tallies fit on a phone, whichever way up it is" {
   (width, height) = each((375, 667), (844, 390))
   tab = open_on_a_phone(width, height)
-  tab.tap("Throw it")
+  tab.tap("Fly it")
   expect not tab.overflows_horizontally(css("html"))
   (sky, flat) = (tab.bounding_box(css("#sky")), tab.bounding_box(css("#flat-copy")))
   expect not sky.overlaps(flat) and flat.width > 300.0
@@ -26,7 +26,7 @@ test "both pictures and the tallies fit on a phone, whichever way up it is" {
 
 test "a touch on a word aims at it" {
   tab = open_on_a_phone(390, 800)
-  tab.tap("Throw it")
+  tab.tap("Fly it")
   scale = tab.bounding_box(css("#flat-copy")).width / 760.0
   tab.finger_down(css("#flat-copy"), 290.0 * scale, 364.0 * scale)
   tab.finger_up()
@@ -37,7 +37,7 @@ test "a touch on a word aims at it" {
 
 test "drags across the sky add up, wherever they start and however they end" {
   tab = open_on_a_phone(390, 800)
-  tab.tap("Throw it")
+  tab.tap("Fly it")
 
   // A drag across the whole sky is 850 units of the sheet, so these move 170 left, to "friend".
   step = tab.bounding_box(css("#sky")).width * 100.0 / 850.0

@@ -14,7 +14,7 @@ fn is_wet(color: TestColor) -> Bool { color.b > color.r }
 test "a wet patch is in the same place on the plane and on the flat copy" {
   set_time_limit(120s)
   tab = open_game()
-  tab.click("Throw it")
+  tab.click("Fly it")
   point_at_sheet(tab, 170, 660)
   expect becomes_true(15s, () => water(tab) == ["30 drops", "0 drops"])
   point_at_sheet(tab, 520, 300)

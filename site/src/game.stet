@@ -44,7 +44,7 @@ pub fn choose(chosen: Note) {
   @phase = :ready
 }
 
-pub fn throw() {
+pub fn start() {
   @flight = @note.flight(Random.below(1_000_000))
   @stick = Tilt {}
   @phase = :flying

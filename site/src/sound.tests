@@ -9,7 +9,7 @@ test "sound starts off, and a whole flight can be played with it on" {
   expect tab.attribute("Sound", "aria-pressed") == "false"
   tab.click("Sound")
   expect tab.attribute("Sound", "aria-pressed") == "true"
-  tab.click("Throw it")
+  tab.click("Fly it")
   wash_the_cake_note(tab)
   wait_to_arrive(tab)
   tab.click("Sound")

@@ -2,9 +2,11 @@
 import browser
 import ../rules/flight { Flight }
 import ../rules/fold { Panel }
-import ../rules/sheet { Spot, height, middle, shoulder, width }
+import ../rules/letter { Word, drops_to_wash }
+import ../rules/sheet { Area, Spot, height, middle, shoulder, width }
 import ./paper { at }
-import ./pen { Pen, fit, line, polygon }
+import ./pen { Pen, circle, fit, line, polygon }
+import ./wet_patch
 
 pub fn draw(pen: Pen, surface: Pen, flight: Flight) {
   size = fit(pen) else return
@@ -12,10 +14,10 @@ pub fn draw(pen: Pen, surface: Pen, flight: Flight) {
   paper.lay(pen, surface)
   for side in [-1, 1] {
     draw_creases(pen, side)
-    draw_folded_corner(pen, side)
+    draw_folded_corner(pen, side, flight)
   }
 
-  frame_exposed_words(pen, flight)
+  for word in flight.exposed_words() { frame(pen, word) }
 }
 
 fn draw_creases(pen: Pen, side: Int) {
@@ -27,10 +29,18 @@ fn draw_creases(pen: Pen, side: Int) {
   }
 }
 
-fn draw_folded_corner(pen: Pen, side: Int) {
+fn draw_folded_corner(pen: Pen, side: Int, flight: Flight) {
   edge = middle + side * middle
   (nose, end) = (at(Spot { x: middle, y: 0 }), at(Spot { x: edge, y: shoulder }))
   polygon(pen, [nose, at(Spot { x: edge, y: 0 }), end], "#ddd2b8")
+
+  // Nothing lands here, but the player still needs to see where the ring has gone.
+  pen.save()
+  pen.clip()
+  pen.global_alpha = 0.4
+  wet_patch.draw_ring(pen, flight)
+  pen.restore()
+
   pen.stroke_style = "#a8997a"
   pen.line_width = 1.5
   pen.set_line_dash([9.0, 7.0])
@@ -47,20 +57,23 @@ fn draw_folded_corner(pen: Pen, side: Int) {
   pen.restore()
 }
 
-fn frame_exposed_words(pen: Pen, flight: Flight) {
+fn frame(pen: Pen, word: Word) {
+  Area { left, top, right, bottom } = word.area
   pen.line_width = 2
-  pen.stroke_style = "rgb(30 120 210 / 0.55)"
-  for word in flight.exposed_words() {
-    if not word.is_legible() { continue }
-    area = word.area
-    pen.begin_path()
-    pen.round_rect(
-      area.left - 5,
-      area.top - 3,
-      area.right - area.left + 10,
-      area.bottom - area.top + 9,
-      9,
+  pen.stroke_style = "rgb(30 120 210 / 0.6)"
+  pen.begin_path()
+  pen.round_rect(left - 5, top - 5, right - left + 10, bottom - top + 11, 9)
+  pen.stroke()
+
+  // A row of dots counts off the drops that will wash the word out.
+  for drop in 0..drops_to_wash {
+    circle(
+      pen,
+      at(Spot { x: word.area.center().x + (drop - drops_to_wash / 2) * 11, y: top - 5 }),
+      4.0,
     )
+    pen.fill_style = if drop < word.drops { "#1870cc" } else { paper.paper_color }
+    pen.fill()
     pen.stroke()
   }
 }

@@ -22,7 +22,7 @@ pub fn draw(pen: Pen, flight: Flight) {
 }
 
 // The ring is dashed until the rain starts.
-fn draw_ring(pen: Pen, flight: Flight) {
+pub fn draw_ring(pen: Pen, flight: Flight) {
   exposure = flight.exposure() else return
   is_raining = flight.rain() is not none
   circle(pen, at(exposure.center), F64(exposure.reach))

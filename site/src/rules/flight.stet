@@ -82,9 +82,10 @@ pub fn Flight.exposure(self) -> Exposure? {
   Exposure { center: @tilt.exposed_spot(), reach: shower.rain.reach }
 }
 
+// The words that the rain can reach, apart from those that it has already washed out.
 pub fn Flight.exposed_words(self) -> List<Word> {
   exposure = @exposure() else return []
-  @letter.words.filter(word => exposure.covers(word))
+  @letter.words.filter(word => word.is_legible() and exposure.covers(word))
 }
 
 // Where a drop lands, if the plane stays as it is.

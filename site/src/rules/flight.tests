@@ -60,7 +60,7 @@ test "a word only gets wet while it's shown as exposed" (rain: Rain, moves: [(i8
       flight.advance(1.0 / 120.0, Tilt { roll: F64(roll) / 100.0, dive: F64(dive) / 100.0 })
       for i, word in flight.letter.words {
         if word.drops > before[i] {
-          expect flight.rain() == rain and flight.exposed_words().has(word)
+          expect flight.rain() == rain and flight.exposure()?.covers(word) == true
         }
       }
     }

@@ -48,7 +48,7 @@ view Answer(reply: Reply) {
       <button
         class.primary={not @should_move_on}
         autofocus={not @should_move_on}
-        on.click={game.throw()}
+        on.click={game.start()}
       >
         "Try again"
       </button>

@@ -6,7 +6,7 @@ with test_tabs
 test "a letter that's washed clean is read out word by word, and forgiven" {
   set_time_limit(120s)
   tab = open_game()
-  tab.click("Throw it")
+  tab.click("Fly it")
   wash_the_cake_note(tab)
   wait(500ms)
   expect tab.has_text(css(".forecast p"), "Nothing rude is left")
@@ -33,7 +33,7 @@ test "a letter that's washed clean is read out word by word, and forgiven" {
 test "a letter that's kept dry arrives as it was written, and can be tried again" {
   set_time_limit(120s)
   tab = open_game()
-  tab.click("Throw it")
+  tab.click("Fly it")
   point_at_sheet(tab, 380, 20)
   wait_to_arrive(tab)
   tab.click("Skip to the reply")

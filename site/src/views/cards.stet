@@ -4,19 +4,19 @@ import ../game
 
 pub view Briefing() {
   <section class="notice" aria-label="How to play">
-    <h2>"You shouldn't have written that."</h2>
+    <h2>"You shouldn't have thrown that."</h2>
     <p>
-      "It's already folded, and bound for {game.note.recipient}'s window. Rain falls inside the blue "
-      "ring, on whichever part of the plane you dip. Wash out the "
+      "Your angry note is on its way to {game.note.recipient}'s window, but there's rain ahead. It "
+      "falls in the blue ring, on whichever part of the plane you dip. Wash out the "
       <span class="rude">"rude words"</span>
       " and keep the "
       <span class="kind">"kind ones"</span>
       " dry."
     </p>
     <footer>
-      <button class="primary" autofocus on.click={game.throw()}>
+      <button class="primary" autofocus on.click={game.start()}>
         <Icon name={icons.send}/>
-        "Throw it"
+        "Fly it"
       </button>
       <small class="for-mouse">"Point at a word, or use the arrow keys."</small>
       <small class="for-touch">"Touch a word, or drag across the sky."</small>
@@ -29,7 +29,7 @@ pub view Paused() {
     <h2>"The rain can wait."</h2>
     <footer>
       <button class="primary" autofocus on.click={game.resume()}>"Fly on"</button>
-      <button on.click={game.throw()}>"Start again"</button>
+      <button on.click={game.start()}>"Start again"</button>
     </footer>
   </section>
 }

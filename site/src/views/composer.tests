@@ -12,7 +12,7 @@ test "a note of one's own is flown and answered like the others" {
   expect tab.texts(css("dialog dd")) == ["lazy", "lovely"]
   tab.click("Fold it")
   expect tallies(tab) == ["1 of 1", "1 of 1"]
-  tab.click("Throw it")
+  tab.click("Fly it")
   point_at_sheet(tab, 380, 10)
   wait_to_arrive(tab)
   tab.click("Skip to the reply")
@@ -37,7 +37,7 @@ test "a note can't be folded until it has words that fit, and someone to go to" 
 
 test "writing pauses a flight, and canceling keeps both the flight and the draft" {
   tab = open_game()
-  tab.click("Throw it")
+  tab.click("Fly it")
   wait(1s)
   tab.click("Write your own")
   tab.type("Note", "You oaf")

@@ -7,8 +7,7 @@ import ../rules/tone { Tone, count_of }
 
 pub view Desk() {
   live survivors = game.flight.letter.survivors()
-  live exposed =
-    game.flight.exposed_words().filter(word => word.is_legible()).map(word => word.text)
+  live exposed = game.flight.exposed_words().map(word => word.text)
 
   <section class="desk" aria-label="The flat copy">
     <div class="sheet">

@@ -11,7 +11,7 @@ test "hearts are kept after a reload, and the next note follows" {
   set_time_limit(120s)
   tab = open_game()
   expect hearts_won(tab) == [0, 0, 0, 0, 0]
-  tab.click("Throw it")
+  tab.click("Fly it")
   wash_the_cake_note(tab)
   wait_to_arrive(tab)
   tab.click("Skip to the reply")
@@ -26,7 +26,7 @@ test "a worse flight doesn't take hearts away, and the last note has no next" {
   tab = open_game()
   tab.store(:local, "progress", `{"best": {"The question": 2}}`)
   tab.click("The question, 2 of 3 hearts")
-  tab.click("Throw it")
+  tab.click("Fly it")
   point_at_sheet(tab, 380, 10)
   wait_to_arrive(tab)
   tab.click("Skip to the reply")
@@ -36,11 +36,11 @@ test "a worse flight doesn't take hearts away, and the last note has no next" {
 
 test "choosing a note in the middle of a flight puts that flight away" {
   tab = open_game()
-  tab.click("Throw it")
+  tab.click("Fly it")
   wait(4s)
   tab.click("The job, 0 of 3 hearts")
   wait(4s)
-  expect tab.is_focused("Throw it")
+  expect tab.is_focused("Fly it")
   expect tallies(tab) == ["8 of 8", "5 of 5"] and water(tab) == ["0 drops", "0 drops"]
 }
 
