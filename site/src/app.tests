@@ -107,3 +107,8 @@ test "the forecast shows the showers, and where the plane is among them" {
   tab.click("Pause")
   expect tab.is_visible("The rain can wait.")
 }
+
+test "the page stands up to random use" {
+  set_time_limit(120s)
+  open_game().run_random_steps(40)
+}
