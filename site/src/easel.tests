@@ -49,3 +49,13 @@ test "the pictures are drawn again when the window changes size" {
   expect tab.attribute(css("#sky"), "height") == "{tab.bounding_box(css("#sky")).height.round()}"
   expect flat_color(tab, 200, 685) == TestColor { r: 251, g: 245, b: 230, a: 255 }
 }
+
+test "an arrow points to a ring that has left the sheet" {
+  tab = open_game()
+  tab.click("Fly it")
+  tab.key_down("right")
+  wait(500ms)
+  expect not is_wet(flat_color(tab, 744, 420))
+  wait(2s)
+  expect is_wet(flat_color(tab, 744, 420))
+}

@@ -1,5 +1,6 @@
 // The letter unfolded, with its creases and the part that's exposed to the rain.
 import browser
+import vectors { vec2 }
 import ../rules/flight { Flight }
 import ../rules/fold { Panel }
 import ../rules/letter { Word, drops_to_wash }
@@ -18,6 +19,7 @@ pub fn draw(pen: Pen, surface: Pen, flight: Flight) {
   }
 
   for word in flight.exposed_words() { frame(pen, word) }
+  if flight.exposure() is some(exposure) { point_off_the_edge(pen, exposure.center) }
 }
 
 fn draw_creases(pen: Pen, side: Int) {
@@ -76,4 +78,12 @@ fn frame(pen: Pen, word: Word) {
     pen.fill()
     pen.stroke()
   }
+}
+
+// An arrow shows which way the ring has gone, if the plane is tipped right out of the rain.
+fn point_off_the_edge(pen: Pen, ring: Spot) {
+  tip = at(Spot { x: ring.x.clamp(0, width), y: ring.y.clamp(0, height) })
+  outward = (at(ring) - tip).normalize() else return
+  (base, side) = (tip - outward * 26.0, vec2(outward.y, -outward.x) * 15.0)
+  polygon(pen, [tip, base + side, base - side], "#1870cc")
 }

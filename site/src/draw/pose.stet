@@ -25,11 +25,14 @@ pub fn Pose.of(flight: Flight, size: Pixel) -> Pose {
   gone = (1.0 - (flight.route.length - flight.distance) / approach).clamp(0.0, 1.0)
   near = 1.0 - gone * gone * (3.0 - 2.0 * gone)
   tilt = flight.tilt * near
-  flying = vec2(size.x * (0.5 + 0.07 * tilt.roll), size.y * (0.69 + 0.02 * tilt.dive))
+
+  // The plane rides higher as it banks, so that its low wing stays in the picture.
+  lift = 0.17 * (tilt.roll.hypot(0.2) - 0.2)
+  flying = vec2(size.x * (0.5 + 0.04 * tilt.roll), size.y * (0.68 + 0.03 * tilt.dive - lift))
   window = vec2(size.x / 2.0, size.y * horizon)
   Pose {
     center: window.mix(flying, near),
-    scale: min(size.x / 960.0, size.y / 1100.0) * near,
+    scale: min(size.x / 1000.0, size.y / 1100.0) * near,
     tilt,
   }
 }

@@ -1,3 +1,5 @@
+import ../rules/notes
+
 fn posed(roll: F64, dive: F64) -> Pose {
   Pose { center: vec2(400.0, 300.0), scale: 0.7, tilt: Tilt { roll, dive } }
 }
@@ -24,5 +26,15 @@ test "both wings show their ink however the plane is tilted" {
   pose = posed(each(-1.6, 0.0, 1.6), each(-1.4, 0.0, 1.4))
   for strip in strips_of(:wing, each(-1, 1)) {
     if strip.top > 200 { expect pose.stretch_of(strip).shows_the_ink() }
+  }
+}
+
+test "the whole plane stays in the picture, however the stick is held" {
+  size = each(vec2(700.0, 700.0), vec2(1200.0, 500.0), vec2(400.0, 600.0))
+  var flight = notes.all[0].flight(0)
+  flight.advance(2.0, Tilt { roll: each(-1.25, -0.5, 0.0, 1.25), dive: each(-1.25, 0.0, 1.25) })
+  for (x, y) in [(380, 0), (0, 600), (0, 700), (38, 700), (380, 700), (722, 700), (760, 700)] {
+    pixel = Pose.of(flight, size).pixel_of(Spot { x, y })
+    expect 0.0 < pixel.x < size.x and 0.0 < pixel.y < size.y
   }
 }
