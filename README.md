@@ -1,3 +1,72 @@
 # A Letter in the Rain
 
-A game in a web page, written in Stet. SPEC.md has the idea.
+You've folded an angry note into a paper plane and thrown it, and you're sorry already. Fly it
+across town through the showers, so that the rain washes out its rude words and spares the kind
+ones. At the far window what's left is read out, and you get a reply.
+
+It's a web page written in Stet, and Stet's pages are experimental. It has only been tried in
+Chromium.
+
+    stet run --watch    # serves it at http://127.0.0.1:8080, with Node 22.15 or later
+    stet test           # runs the tests, some of them in Chromium
+    stet prove          # proves the claims
+    stet release        # writes the site to site/dist
+
+## How to play
+
+Rain falls inside the blue ring, which rolls toward whichever part of the plane you dip. The flat
+copy frames the words that are exposed, and five drops wash a word out. A wet wing sags and drags
+the ring its way, and so does a gust. To keep the words dry, dip the nose.
+
+- **Mouse:** point at a word on the flat copy, or move over the town.
+- **Keys:** the arrows or WASD tilt the plane, and it stays as you leave it. P or Escape pauses.
+- **Touch:** touch a word, or drag across the sky.
+
+Five kind words and no rude one earn three hearts, and fewer kind words earn two. One or two rude
+words still earn a heart if the kind ones outnumber them. There are five notes, whose best results
+are kept in your browser, and you can write your own. The recipient knows a fixed list of English
+words, in which "not" and "never" count as rude. The plane always arrives, however wet it is.
+
+## The rules that it keeps
+
+Each proof is about the calls that return, and none covers drawing or the page's handlers.
+
+**Each drop marks the same spot on the plane and on the flat copy.** There's one list of marks. It's
+painted once, and both pictures are cut from that painting.
+- Proved: the marks are exactly the drops that came down on the top of the plane. No two spots there
+  fold to the same point, and each wing stays on its own side. A word is blurred by exactly the marks
+  that are within a splash of it.
+- Only tested: that the pictures put each spot where the fold does, that a word gets wet only while
+  it's exposed, and that the wetter wing sags.
+
+**The delivered text is the original with some words removed, in the original order.**
+- Proved: the delivered words are all of the original's words that are still legible, in order, and
+  a dry letter arrives whole. No flight changes the original, no word comes back once it's washed
+  out, and a drop does nothing to a word that's out of its reach.
+- Only tested: splitting the text into words, laying them out, and showing them at the window.
+
+**The reply depends only on the words that survive.**
+- Proved: any two letters that leave the same words get the same reply. The recipient takes offense
+  exactly when a rude word arrives, and gives no heart unless a kind one does. Having fewer rude
+  words or more kind ones never costs a heart.
+- Only tested: which words are rude or kind, and what the reply says. The recipient's name is in a
+  heading, and is no part of the reply.
+
+Tests also check that a slow automatic pilot can win each note, and that a plane left alone can't.
+Nobody has listened to the sound: a test only checks that a flight can be played with it on.
+
+## The code
+
+All of it is in site/src.
+
+| | |
+|-|-|
+| rules/ | The sheet, its fold, the letter, the flight and the reply, with no vars or views |
+| draw/ | The paper, the plane and the town, on 2D canvases |
+| game.stet, controls.stet | The state, and the input that changes it |
+| easel.stet, sound.stet, progress.stet | What follows the state: the pictures, the sound and the saved hearts |
+| app.stet, views/ | The markup |
+
+It uses Stet's look, icons and dialog. It leaves out widgets/tabs for choosing a note, since tabs
+take the arrow keys that steer the plane, and widgets/shortcuts and extra/gestures, since steering
+needs held keys and a position, and not commands, panning or zooming.
