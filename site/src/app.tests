@@ -112,3 +112,15 @@ test "the page stands up to random use" {
   set_time_limit(120s)
   open_game().run_random_steps(40)
 }
+
+test "up dips the nose, and down dips the tail" {
+  (key, word) = each(("up", "you"), ("w", "you"), ("down", "and"), ("s", "and"))
+  tab = open_game()
+  tab.click("Fly it")
+  wait(250ms)
+  tab.key_down(key)
+  wait(400ms)
+  tab.key_up(key)
+  wait(1500ms)
+  expect exposed(tab).split_text(" · ").list().has(word)
+}

@@ -1,7 +1,7 @@
-import test_tabs { TestColor, becomes_true, css, wait }
+import test_tabs { BrowserTab, TestColor, becomes_true, css, wait }
 import vectors { vec2 }
 import ./draw/pose { Pose }
-import ./player { flat_color, open_game, point_at_sheet, water }
+import ./player { flat_color, open_game, point_at_sheet, tallies, water }
 import ./rules/flight { Tilt }
 import ./rules/notes
 import ./rules/sheet { Spot }
@@ -58,4 +58,31 @@ test "an arrow points to a ring that has left the sheet" {
   expect not is_wet(flat_color(tab, 744, 420))
   wait(2s)
   expect is_wet(flat_color(tab, 744, 420))
+}
+
+// How sharply the ink stands out in the g of "greedy", which the drops themselves don't reach.
+fn contrast(tab: BrowserTab) -> Int {
+  greens = List.filled_by(9, step => flat_color(tab, 410 + step * 2, 310).g)
+  (greens.max() else 0) - (greens.min() else 0)
+}
+
+test "the dots count a word's drops, and once it's washed out it can't be read" {
+  tab = open_game()
+
+  // With fewer frames, two drops could land in one.
+  tab.set_frame_rate(10)
+  tab.click("Fly it")
+  point_at_sheet(tab, 475, 308)
+  expect becomes_true(5s, () => water(tab)[1] == "2 drops")
+  tab.press("p")
+  wait(500ms)
+  expect List.filled_by(5, dot => is_wet(flat_color(tab, 444 + dot * 11, 283)))
+    == [true, true, false, false, false]
+  expect contrast(tab) > 60
+
+  tab.press("p")
+  expect becomes_true(5s, () => tallies(tab)[0] == "3 of 4")
+  tab.press("p")
+  wait(500ms)
+  expect contrast(tab) < 25
 }

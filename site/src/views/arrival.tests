@@ -1,7 +1,14 @@
-import test_tabs { css, wait }
+import test_tabs { BrowserTab, TestColor, css, wait }
 import ../player { open_game, point_at_sheet, read_out, reply, wait_to_arrive, wash_the_cake_note }
 
 with test_tabs
+
+// The color a little above the recipient's head, where a heart or a shutter can be.
+fn window_color(tab: BrowserTab) -> TestColor {
+  wait(500ms)
+  sky = tab.bounding_box(css("#sky"))
+  tab.color_at(css("#sky"), sky.width / 2.0 + sky.height * 0.065, sky.height * 0.272)
+}
 
 test "a letter that's washed clean is read out word by word, and forgiven" {
   set_time_limit(120s)
@@ -28,6 +35,8 @@ test "a letter that's washed clean is read out word by word, and forgiven" {
   ]
   expect tab.texts(css(".verdict b")) == ["All is forgiven"]
   expect tab.name_of(css(".verdict .hearts")) == "3 of 3 hearts"
+  heart = window_color(tab)
+  expect heart.r > 200 and heart.g < 110
 }
 
 test "a letter that's kept dry arrives as it was written, and can be tried again" {
@@ -45,6 +54,8 @@ test "a letter that's kept dry arrives as it was written, and can be tried again
     "I am closing this window.",
   ]
   expect tab.name_of(css(".verdict .hearts")) == "0 of 3 hearts"
+  shutter = window_color(tab)
+  expect shutter.r < 130 and shutter.g < 130
 
   // Escape mustn't send a plane that has landed back into the air.
   tab.press("escape")
