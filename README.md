@@ -22,7 +22,7 @@ the ring its way, and so does a gust. To keep the words dry, dip the nose.
 - **Keys:** the arrows or WASD tilt the plane, and it stays as you leave it. P or Escape pauses.
 - **Touch:** touch a word, or drag across the sky.
 
-Five kind words and no rude one earn three hearts, and fewer kind words earn two. One or two rude
+Five kind words and no rude one earn three hearts, and one to four earn two. One or two rude
 words still earn a heart if the kind ones outnumber them. There are five notes, whose best results
 are kept in your browser, and you can write your own. The recipient knows a fixed list of English
 words, in which "not" and "never" count as rude. The plane always arrives, however wet it is.

@@ -39,9 +39,10 @@ fn mood_for(rude: Size, kind: Size) -> Mood {
 }
 
 // Washing out a rude word, or sparing a kind one, never costs a heart.
-pub proof fn kindness_pays(rude: Size, kind: Size, less_rude: Size, more_kind: Size) {
-  require less_rude <= rude and more_kind >= kind
-  claim mood_for(less_rude, more_kind).hearts >= mood_for(rude, kind).hearts
+pub proof fn kindness_pays(words: [Text], kinder: [Text]) {
+  require count_of(:rude, kinder) <= count_of(:rude, words)
+  require count_of(:kind, kinder) >= count_of(:kind, words)
+  claim mood_after(kinder).hearts >= mood_after(words).hearts
 }
 
 expect mood_for(0, 5) == :delighted and mood_for(0, 4) == :touched and mood_for(0, 1) == :touched
