@@ -48,7 +48,10 @@ fn draw_folded_corner(pen: Pen, side: Int, flight: Flight) {
   pen.set_line_dash([9.0, 7.0])
   line(pen, nose, end)
   pen.set_line_dash(List<F64>())
+  label_fold(pen, side)
+}
 
+fn label_fold(pen: Pen, side: Int) {
   pen.save()
   pen.translate(middle + side * 215, 305)
   pen.rotate(F64(side * shoulder).atan2(F64(middle)))
@@ -69,11 +72,8 @@ fn frame(pen: Pen, word: Word) {
 
   // A row of dots counts off the drops that will wash the word out.
   for drop in 0..drops_to_wash {
-    circle(
-      pen,
-      at(Spot { x: word.area.center().x + (drop - drops_to_wash / 2) * 11, y: top - 5 }),
-      4.0,
-    )
+    x = word.area.center().x + (drop - drops_to_wash / 2) * 11
+    circle(pen, at(Spot { x, y: top - 5 }), 4.0)
     pen.fill_style = if drop < word.drops { "#1870cc" } else { paper.paper_color }
     pen.fill()
     pen.stroke()
