@@ -29,7 +29,9 @@ words, in which "not" and "never" count as rude. The plane always arrives, howev
 
 ## The rules that it keeps
 
-Each proof is about the calls that return, and none covers drawing or the page's handlers.
+Each proof is about the calls that return, and none covers drawing or the page's handlers. The
+claims share their definitions of the plane's top, a splash's reach and a legible word with the
+code, and those definitions are only tested.
 
 **Each drop marks the same spot on the plane and on the flat copy.** There's one list of marks. It's
 painted once, and both pictures are cut from that painting.
