@@ -23,6 +23,15 @@ pub fn mood_after(words: [Text]) -> Mood {
   // Washing everything out earns nothing.
   claim is_kind or result.hearts == 0
 
+  // This is the scale that README.md gives. Its numbers are written out, so that a change to the
+  // code's own can't pass unnoticed.
+  spec rude = words.count(word => tone_of(word) == :rude)
+  spec kind = words.count(word => tone_of(word) == :kind)
+  claim (result.hearts == 3) == (rude == 0 and kind >= 5)
+  claim (result.hearts == 2) == (rude == 0 and 1 <= kind <= 4)
+  claim (result.hearts == 1) == (1 <= rude <= 2 and kind > rude)
+  claim (result.hearts == 0) == (rude > 2 or kind <= rude)
+
   mood_for(count_of(:rude, words), count_of(:kind, words))
 }
 
