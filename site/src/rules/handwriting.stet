@@ -15,6 +15,8 @@ pub fn advance(character: Char) -> Int {
 
 // How wide a word is on the sheet.
 pub fn width_of(word: Str) -> Int {
+  claim result >= 0
+
   var width = 0
   for character in word.chars { width += advance(character) }
   width * scale_in_tenths / 10

@@ -23,6 +23,13 @@ pub type Letter {
   // Rain never respells a word or moves it in the order.
   claim @words.size == @original.size
   claim every i, word in @words { word.text == @original[i] }
+  // The words lie on the top of the plane, in reading order and clear of each other.
+  claim every word in @words { layout.is_on_top(word.area) }
+  claim every later in 0..@words.size {
+    every earlier in 0..later {
+      layout.is_read_before(@words[earlier].area, @words[later].area)
+    }
+  }
   // A word is blurred by exactly the marks that can be seen on it.
   claim every word in @words {
     word.drops == @marks.count(mark => word.is_splashed_from(mark))
@@ -67,6 +74,30 @@ pub fn Letter.catch_drop(edit self, spot: Spot) {
   @marks.push(spot)
   for edit word in @words {
     if word.is_splashed_from(spot) { word.drops += 1 }
+  }
+}
+
+// The numbers are written out, so that a change to the code's own can't pass unnoticed.
+pub proof fn five_drops_wash_a_word_out(letter: Letter) {
+  claim every word in letter.words {
+    word.is_legible() == (letter.marks.count(mark => word.area.is_within(6, mark)) < 5)
+  }
+}
+
+// No part of any word is out of the rain's reach: a drop there leaves a mark, and wets that word.
+pub proof fn rain_reaches_every_word(letter: Letter, spot: Spot) {
+  claim every word in letter.words {
+    if word.area.holds(spot) { spot.faces_the_sky() and word.is_splashed_from(spot) }
+  }
+}
+
+// A drop that wets a rude word never takes a neighbor with it.
+pub proof fn no_drop_wets_two_words(letter: Letter, spot: Spot) {
+  require spot.faces_the_sky()
+  claim every i, one in letter.words {
+    every j, other in letter.words {
+      i == j or not (one.is_splashed_from(spot) and other.is_splashed_from(spot))
+    }
   }
 }
 
