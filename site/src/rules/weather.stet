@@ -12,8 +12,27 @@ pub table Rain | label: Str | reach: Int | spacing: F64 {
 
 pub data Shower { rain: Rain, start: F64, end: F64 }
 
-// `wind` is the most that a gust can tilt the plane. The showers are in order.
+// `wind` is the most that a gust can tilt the plane.
 pub data Route { length: F64, wind: F64, showers: List<Shower> }
+  where 0.0 < length <= longest_route, are_in_order(showers, length)
+
+const longest_route = 10_000.0
+
+// Whether the showers come one after another, between the two windows.
+fn are_in_order(showers: [Shower], length: F64) -> Bool {
+  claim result == every i, shower in showers {
+    0.0 <= shower.start <= shower.end <= length
+      and every earlier in 0..i { showers[earlier].end <= shower.start }
+  }
+
+  var reached = 0.0
+  for shower in showers {
+    if not (reached <= shower.start <= shower.end <= length) { return false }
+    reached = shower.end
+  }
+
+  true
+}
 
 // A drop meets the plane at a distance along the route, this far right and down from the middle of
 // the exposed part.
@@ -37,22 +56,53 @@ pub fn Route.gust_at(self, distance: F64) -> (F64, F64) {
   (roll * @wind, dive * @wind)
 }
 
+// Whether a drop meets the plane during a shower, and within that shower's reach.
+pub spec fn Route.lets_fall(self, drop: Drop) -> Bool {
+  rain = @rain_at(drop.distance) else return false
+  drop.right * drop.right + drop.down * drop.down <= rain.reach * rain.reach
+}
+
+pub spec fn fall_in_order(drops: [Drop]) -> Bool {
+  every later in 0..drops.size {
+    every earlier in 0..later { drops[earlier].distance <= drops[later].distance }
+  }
+}
+
 // Every drop on the route, in order.
 pub fn Route.drops(self, seed: Int) -> List<Drop> {
+  claim fall_in_order(result)
+  claim every drop in result { @lets_fall(drop) and 0.0 < drop.distance < @length }
+
   var rng = random.new(seed), drops = List<Drop>()
-  for shower in @showers {
+  for number, shower in @showers {
+    invariant fall_in_order(drops)
+    invariant every drop in drops { @lets_fall(drop) and 0.0 < drop.distance < @length }
+    invariant every drop in drops { number > 0 and drop.distance < @showers[number - 1].end }
+
     var distance = shower.start + shower.rain.spacing / 2.0
     while distance < shower.end {
-      angle = rng.float() * tau
-      radius = rng.float() * F64(shower.rain.reach)
+      invariant shower.start <= distance and 0.0 < distance and fall_in_order(drops)
+      invariant every drop in drops { @lets_fall(drop) and 0.0 < drop.distance < @length }
+      invariant every drop in drops { drop.distance <= distance and drop.distance < shower.end }
 
-      // Rounding toward zero keeps the drop within reach.
-      right = (radius * angle.cos()).trunc().to_int_clamped()
-      down = (radius * angle.sin()).trunc().to_int_clamped()
+      prove @rain_at(distance) == shower.rain
+      angle = rng.float() * tau
+      (right, down) = scattered(shower.rain, angle, rng.float())
       drops.push(Drop { distance, right, down })
       distance += shower.rain.spacing
     }
   }
 
   drops
+}
+
+// How far right and down a drop is, at this angle and this share of the way to the ring's edge.
+fn scattered(rain: Rain, angle: F64, share: F64) -> (Int, Int) {
+  claim result.0 * result.0 + result.1 * result.1 <= rain.reach * rain.reach
+
+  // The limits keep the drop within reach, however the sine and cosine are rounded.
+  radius = share * F64(rain.reach)
+  right = (radius * angle.cos()).to_int_clamped(-rain.reach, rain.reach)
+  room = (rain.reach * rain.reach - right * right).isqrt()
+  (right, (radius * angle.sin()).to_int_clamped(-room, room))
 }
