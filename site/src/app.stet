@@ -3,6 +3,8 @@ import icons { Icon }
 import ./controls
 import ./easel
 import ./game
+import ./rules/flight { Flight }
+import ./rules/letter { Letter }
 import ./sound
 import ./views/arrival { Arrival }
 import ./views/cards
@@ -10,6 +12,9 @@ import ./views/composer { Composer }
 import ./views/desk { Desk }
 import ./views/forecast { Forecast }
 import ./views/note_picker { NotePicker }
+
+// Nothing on the page wets the letter but a drop of the route's own, in the ring.
+claim never uses Letter.catch_drop except [Flight.meet_next_drop]
 
 view Page() {
   <main

@@ -1,8 +1,9 @@
 // The plane's flight. Rain falls on whichever part of the plane is dipped toward it, so tilting the
 // plane moves the exposed part around the sheet, like a marble on a tray.
+import ./layout
 import ./letter { Letter, Word, splash }
 import ./sheet { Spot, middle }
-import ./weather { Drop, Rain, Route }
+import ./weather { Drop, Rain, Route, fall_in_order }
 
 // In meters a second, when the plane is level. A full dive adds a share of that.
 pub const cruising_speed = 10.0
@@ -65,9 +66,17 @@ pub type Flight {
 }
   // Each drop that hits the plane leaves one mark where it hit, and nothing else leaves any.
   claim @letter.marks == @landings.filter(spot => spot.faces_the_sky())
+  // Each drop that the plane has passed has one landing, and those ahead of it have none.
+  claim @landings.size <= @drops.size
+  claim every number, drop in @drops { (number < @landings.size) == (drop.distance <= @distance) }
+  // The drops are those of the route's showers, so they've all landed by the far window.
+  claim fall_in_order(@drops)
+  claim every drop in @drops { @route.lets_fall(drop) and drop.distance < @route.length }
+  claim 0.0 <= @distance <= @route.length
 
 pub fn Flight.new(take letter: Letter, take route: Route, seed: Int) -> Flight {
   require letter.marks.is_empty()
+  claim result.letter == letter and result.distance == 0.0 and result.landings.is_empty()
 
   Flight { letter, drops: route.drops(seed), route }
 }
@@ -75,6 +84,11 @@ pub fn Flight.new(take letter: Letter, take route: Route, seed: Int) -> Flight {
 pub fn Flight.has_arrived(self) -> Bool { @distance >= @route.length }
 
 pub fn Flight.rain(self) -> Rain? { @route.rain_at(@distance) }
+
+// Whatever the steering, no drop is left in the air at the far window.
+pub proof fn every_drop_lands(flight: Flight) {
+  claim if flight.has_arrived() { flight.landings.size == flight.drops.size }
+}
 
 // Between showers, this is where the next one would fall. It's none after the last.
 pub fn Flight.exposure(self) -> Exposure? {
@@ -100,31 +114,83 @@ pub fn Flight.sag(self) -> F64 {
   greatest_sag * (excess * sag_per_drop / greatest_sag).tanh()
 }
 
+// Whether this is the same flight, no further back, with every landing still where it was.
+pub spec fn Flight.goes_on_from(self, earlier: Flight) -> Bool {
+  @letter.original == earlier.letter.original
+    and identical(@route, earlier.route)
+    and identical(@drops, earlier.drops)
+    and @distance >= earlier.distance
+    and @landings.size >= earlier.landings.size
+    and every number, spot in earlier.landings { @landings[number] == spot }
+}
+
 // Flies on in small steps, so that a slow screen doesn't change how the plane handles.
 pub fn Flight.advance(edit self, seconds: F64, stick: Tilt) {
-  claim @letter.original == old @letter.original
+  claim @goes_on_from(old self)
 
   steps = (seconds * steps_a_second).ceil().to_int_clamped()
   wanted = stick.limited() + Tilt { roll: @sag() }
-  for _ in 0..steps {
-    @glide(seconds / F64(steps), wanted)
-    @catch_drops()
-  }
+  for _ in 0..steps { @glide(seconds / F64(steps), wanted) }
 }
 
 fn Flight.glide(edit self, seconds: F64, wanted: Tilt) {
+  claim @goes_on_from(old self)
+
   (roll, dive) = @route.gust_at(@distance)
   pull = wanted + Tilt { roll, dive } - @tilt
   @spin += (pull * stiffness - @spin * damping) * seconds
   @tilt += @spin * seconds
   speed = cruising_speed * (1.0 + dive_boost * @tilt.dive)
-  @distance = min(@distance + speed * seconds, @route.length)
+  @fly_to(min(@distance + speed * seconds, @route.length))
 }
 
-fn Flight.catch_drops(edit self) {
-  while @drops.get(@landings.size) is some(drop) and drop.distance <= @distance {
-    spot = @landing_of(drop)
-    @letter.catch_drop(spot)
-    @landings.push(spot)
+fn Flight.fly_to(edit self, goal: F64) {
+  require @distance <= goal <= @route.length
+  claim @distance == goal and @goes_on_from(old self)
+
+  while @drops.get(@landings.size) is some(drop) and drop.distance <= goal { @meet_next_drop() }
+  @distance = goal
+}
+
+// The plane moves up to the drop, so that the ring is still its shower's when it lands.
+fn Flight.meet_next_drop(edit self) {
+  proved require @landings.size < @drops.size
+  claim @landings.size == old @landings.size + 1 and @goes_on_from(old self)
+  claim @distance == @drops[old @landings.size].distance
+
+  // It lands in the ring, while the ring shows that it's raining.
+  claim @rain() is not none
+  claim @exposure() is some(ring) and @landings[old @landings.size].is_near(ring.center, ring.reach)
+
+  // It only wets a word that the ring covers.
+  claim every i, word in old @letter.words {
+    @letter.words[i] == word or (@exposure() is some(ring) and ring.covers(word))
   }
+
+  drop = @drops[@landings.size]
+  spot = @landing_of(drop)
+  @distance = drop.distance
+  @letter.catch_drop(spot)
+  @landings.push(spot)
+  proof {
+    if spot.faces_the_sky() and @exposure() is some(ring) {
+      prove every word in @letter.words {
+        not word.is_splashed_from(spot) or ring.covers(word)
+      } by {
+        the_ring_covers_its_splashes(ring, word, spot)
+      }
+    }
+  }
+}
+
+proof fn the_ring_covers_its_splashes(ring: Exposure, word: Word, spot: Spot) {
+  require 0 <= ring.reach <= 1000 and spot.is_near(ring.center, ring.reach)
+  require spot.faces_the_sky() and layout.is_on_top(word.area)
+  claim word.is_splashed_from(spot) returns _ and ring.covers(word) returns _
+  claim not word.is_splashed_from(spot) or ring.covers(word)
+
+  prove 0 <= spot.x <= 760 and 0 <= spot.y <= 700
+  prove -1000 <= ring.center.x <= 2000 and -1000 <= ring.center.y <= 2000
+
+  sheet.reaches_add_up(word.area, spot, ring.center, splash, ring.reach)
 }

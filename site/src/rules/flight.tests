@@ -66,3 +66,33 @@ test "a word only gets wet while it's shown as exposed" (rain: Rain, moves: [(i8
     }
   }
 }
+
+test "a stalled frame skips no drop, and a frame of no length repeats none" {
+  var flight = through(:downpour)
+  flight.advance(5.0, Tilt {})
+  expect flight.landings.size == 50
+  flight.advance(0.0, Tilt {})
+  expect flight.landings.size == 50
+  flight.advance(60.0, Tilt {})
+  expect flight.landings.size == 100 and flight.letter.marks == flight.landings
+}
+
+test "a drop lands at its own offset from the middle of the ring" {
+  var flight = through(:downpour)
+  while flight.landings.is_empty() { flight.advance(0.05, Tilt.exposing(200.0, 500.0)) }
+  drop = flight.drops[0]
+  expect drop.right != drop.down
+  expect flight.landings == [Spot { x: 200 + drop.right, y: 500 + drop.down }]
+}
+
+test "the plane arrives, however the stick is thrown about" (rain: Rain, moves: [(i8, i8, u8); 6]) {
+  var flight = through(rain, wind: 0.11), seconds = 0.0
+  while not flight.has_arrived() {
+    expect seconds < 18.0
+    for (roll, dive, length) in moves {
+      frame = F64(Int(length) + 1) / 256.0
+      flight.advance(frame, Tilt { roll: F64(roll) / 50.0, dive: F64(dive) / 50.0 })
+      seconds += frame
+    }
+  }
+}

@@ -64,7 +64,7 @@ pub spec fn Route.lets_fall(self, drop: Drop) -> Bool {
 
 pub spec fn fall_in_order(drops: [Drop]) -> Bool {
   every later in 0..drops.size {
-    every earlier in 0..later { drops[earlier].distance <= drops[later].distance }
+    every earlier in 0..later { drops[earlier].distance < drops[later].distance }
   }
 }
 
@@ -83,7 +83,7 @@ pub fn Route.drops(self, seed: Int) -> List<Drop> {
     while distance < shower.end {
       invariant shower.start <= distance and 0.0 < distance and fall_in_order(drops)
       invariant every drop in drops { @lets_fall(drop) and 0.0 < drop.distance < @length }
-      invariant every drop in drops { drop.distance <= distance and drop.distance < shower.end }
+      invariant every drop in drops { drop.distance < distance and drop.distance < shower.end }
 
       prove @rain_at(distance) == shower.rain
       angle = rng.float() * tau
