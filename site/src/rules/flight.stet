@@ -2,6 +2,7 @@
 // plane moves the exposed part around the sheet, like a marble on a tray.
 import ./layout
 import ./letter { Letter, Word, splash }
+import ./sag { sag_for }
 import ./sheet { Spot, middle }
 import ./weather { Drop, Rain, Route, fall_in_order }
 
@@ -19,10 +20,6 @@ pub const stick_limit = 1.25
 // The plane follows the stick like a weight on a spring.
 const stiffness = 40.0
 const damping = 9.5
-
-// A wet wing sags by this much for each drop more than the other has, up to a limit.
-const sag_per_drop = 0.007
-const greatest_sag = 0.28
 
 const steps_a_second = 120.0
 
@@ -109,9 +106,19 @@ pub fn Flight.landing_of(self, drop: Drop) -> Spot {
 }
 
 // The roll that the water adds.
-pub fn Flight.sag(self) -> F64 {
-  excess = F64(@letter.water_on(:right) - @letter.water_on(:left))
-  greatest_sag * (excess * sag_per_drop / greatest_sag).tanh()
+pub fn Flight.sag(self) -> F64 { sag_for(@letter.water_on(:right) - @letter.water_on(:left)) }
+
+// The tilt that the plane is drawn toward, in still air, while the stick is held here.
+fn Flight.resting_tilt(self, stick: Tilt) -> Tilt {
+  spec left = @letter.marks.count(mark => mark.x < middle)
+  spec right = @letter.marks.count(mark => mark.x > middle)
+
+  // The wing that has caught more drops rides lower than it would dry, wherever the stick is.
+  claim if stick.roll.abs() <= stick_limit {
+    (result.roll > stick.roll) == (right > left) and (result.roll < stick.roll) == (left > right)
+  }
+
+  stick.limited() + Tilt { roll: @sag() }
 }
 
 // Whether this is the same flight, no further back, with every landing still where it was.
@@ -129,7 +136,7 @@ pub fn Flight.advance(edit self, seconds: F64, stick: Tilt) {
   claim @goes_on_from(old self)
 
   steps = (seconds * steps_a_second).ceil().to_int_clamped()
-  wanted = stick.limited() + Tilt { roll: @sag() }
+  wanted = @resting_tilt(stick)
   for _ in 0..steps { @glide(seconds / F64(steps), wanted) }
 }
 

@@ -1,4 +1,6 @@
 import ./letter { written }
+import ./sag { greatest_sag }
+import ./sheet { Wing }
 import ./weather { Shower }
 
 fn through(rain: Rain, wind: F64 = 0.0) -> Flight {
@@ -27,6 +29,35 @@ test "a dipped wing catches the rain, and then sags" {
   // With the stick let go, the wet wing stays low.
   hold(edit flight, Tilt {}, 2)
   expect 0.2 < flight.tilt.roll * side < greatest_sag
+}
+
+// The drizzle has 30 drops, and its ring is small enough to be dodged in a wind.
+type Drops = Int where 1 <= it <= 30
+
+test "a wet wing rides lower than a dry one, however they're both steered" (
+  drops: Drops,
+  wing: Wing,
+  moves: [(i8, i8); 4],
+) {
+  side = if wing == :left { -1.0 } else { 1.0 }
+  dodge = Tilt { roll: 1.25 * side, dive: -0.6 }
+  var wet = through(:drizzle, wind: 0.05), dry = through(:drizzle, wind: 0.05)
+  while wet.exposure() is not none {
+    wet.advance(
+      0.05,
+      if wet.letter.marks.size < drops { Tilt { roll: 0.3 * side, dive: -0.6 } } else { dodge },
+    )
+    dry.advance(0.05, dodge)
+  }
+
+  expect wet.letter.water_on(wing) >= drops and dry.letter.marks.is_empty()
+  for (roll, dive) in moves {
+    stick = Tilt { roll: F64(roll) / 50.0, dive: F64(dive) / 50.0 }
+    hold(edit wet, stick, 2)
+    hold(edit dry, stick, 2)
+    expect (wet.tilt.roll - dry.tilt.roll) * side > 0.005
+    expect (wet.tilt.roll - dry.tilt.roll).is_near(wet.sag(), 0.001)
+  }
 }
 
 test "a wing that's tipped right out of the rain stays dry" {
