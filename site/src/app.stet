@@ -3,6 +3,7 @@ import icons { Icon }
 import ./controls
 import ./easel
 import ./game
+import ./luck { Chance, Luck }
 import ./rules/flight { Flight }
 import ./rules/letter { Letter }
 import ./sound
@@ -12,6 +13,8 @@ import ./views/composer { Composer }
 import ./views/desk { Desk }
 import ./views/forecast { Forecast }
 import ./views/note_picker { NotePicker }
+
+with Luck = Chance {}
 
 // Nothing on the page wets the letter but a drop of the route's own, in the ring.
 claim never uses Letter.catch_drop except [Flight.meet_next_drop]

@@ -1,4 +1,5 @@
 // The state of the game, and the only code that changes it.
+import ./luck { Luck }
 import ./progress
 import ./rules/flight { Tilt }
 import ./rules/mood { Mood }
@@ -45,7 +46,7 @@ pub fn choose(chosen: Note) {
 }
 
 pub fn start() {
-  @flight = @note.flight(Random.below(1_000_000))
+  @flight = @note.flight(Luck.seed())
   @stick = Tilt {}
   @phase = :flying
 }

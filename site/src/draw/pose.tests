@@ -38,3 +38,15 @@ test "the whole plane stays in the picture, however the stick is held" {
     expect 0.0 < pixel.x < size.x and 0.0 < pixel.y < size.y
   }
 }
+
+// The tests that read pixels find them by `pixel_of`, so it needs answers that don't come from it.
+test "a level plane's nose, tail and tips are where geometry puts them" {
+  for (x, y, right, down) in [
+    (380, 0, 400.0, 85.2),
+    (380, 700, 400.0, 513.8),
+    (0, 700, 141.3, 432.2),
+    (760, 700, 658.7, 432.2),
+  ] {
+    expect (posed(0.0, 0.0).pixel_of(Spot { x, y }) - vec2(right, down)).length() < 0.1
+  }
+}
