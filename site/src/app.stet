@@ -13,8 +13,9 @@ import ./views/composer { Composer }
 import ./views/desk { Desk }
 import ./views/forecast { Forecast }
 import ./views/note_picker { NotePicker }
+import ./voice { BrowserVoice, Voice }
 
-with Luck = Chance {}
+with Luck = Chance {}, Voice = BrowserVoice {}
 
 // Nothing on the page wets the letter but a drop of the route's own, in the ring.
 claim never uses Letter.catch_drop except [Flight.meet_next_drop]

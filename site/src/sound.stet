@@ -4,6 +4,7 @@ import random
 import ./draw/rain { gloom_at }
 import ./game
 import ./rules/tone { count_of }
+import ./voice { Voice }
 
 pub var is_on = false
 
@@ -90,9 +91,7 @@ task follow_the_letter {
 task read_aloud {
   restart on @speech
 
-  if @speaker is none or not window.supports("speechSynthesis") { return }
-  window.speech_synthesis.cancel()
-  if @speech is some(words) {
-    window.speech_synthesis.speak(SpeechSynthesisUtterance(words))
-  }
+  if @speaker is none { return }
+  Voice.hush()
+  if @speech is some(words) { Voice.say(words) }
 }
