@@ -24,6 +24,11 @@ pub live mood: Mood? = if @phase is :arrived(delivery) and @is_answered {
   none
 }
 
+// The window shows the words that are on the flat copy, and only once the plane is there.
+tested claim if @phase is :arrived(delivery) {
+  @flight.has_arrived() and delivery.words == @flight.letter.survivors()
+}
+
 // The stick stays where it's put, so that a word can be held in the rain.
 var stick = Tilt {}
 

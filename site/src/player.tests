@@ -10,7 +10,7 @@ pub fn open_game() -> BrowserTab {
   tab
 }
 
-fn flat_scale(tab: BrowserTab) -> F64 { tab.bounding_box(css("#flat-copy")).width / 760.0 }
+pub fn flat_scale(tab: BrowserTab) -> F64 { tab.bounding_box(css("#flat-copy")).width / 760.0 }
 
 // These take a place on the sheet.
 pub fn point_at_sheet(tab: BrowserTab, x: Int, y: Int) {
