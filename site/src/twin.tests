@@ -39,5 +39,6 @@ pub fn fly(tab: BrowserTab, edit twin: Flight, move: Move) {
   point_at_sheet(tab, move.x, move.y)
   wait(250ms * move.frames)
   follow(edit twin, move)
-  expect water(tab) == [Wing.left, :right].map(wing => twin.letter.water_on(wing).with_noun("drop", "drops"))
+  expect water(tab)
+    == [Wing.left, :right].map(wing => twin.letter.water_on(wing).with_noun("drop", "drops"))
 }

@@ -11,7 +11,9 @@ pub data BrowserVoice {}
 
 pub BrowserVoice is Voice {
   fn say(self, text: Str) {
-    if can_speak() { window.speech_synthesis.speak(SpeechSynthesisUtterance(text)) }
+    if can_speak() {
+      window.speech_synthesis.speak(SpeechSynthesisUtterance(text))
+    }
   }
 
   fn hush(self) {

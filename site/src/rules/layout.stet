@@ -1,4 +1,5 @@
 // Sets words out in centered lines, on the part of the sheet that faces the sky.
+import ./fold { Panel }
 import ./handwriting
 import ./sheet { Area, middle, shoulder }
 
@@ -16,7 +17,7 @@ const longest_line = 664
 pub const baseline = 30
 
 // What the claims ask of the layout. They don't use its own measures, which could be changed.
-const tip_width = 38
+const tip_width = Panel.tip.end - Panel.tip.start
 const clearance = 16
 
 // Whether an area is between the wings' tips, ahead of the tail, and behind both folded corners.
