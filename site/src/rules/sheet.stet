@@ -48,10 +48,13 @@ pub fn Area.is_within(self, reach: Int, spot: Spot) -> Bool {
 
   across = max(0, max(@left - spot.x, spot.x - @right))
   down = max(0, max(@top - spot.y, spot.y - @bottom))
+
+  // These are how far the nearest part is, across...
   prove if @left <= @right {
     across * across == (@nearest_to(spot).x - spot.x) * (@nearest_to(spot).x - spot.x)
   }
 
+  // ...and down.
   prove if @top <= @bottom {
     down * down == (@nearest_to(spot).y - spot.y) * (@nearest_to(spot).y - spot.y)
   }
@@ -67,6 +70,7 @@ pub proof fn no_part_is_nearer(area: Area, part: Spot, spot: Spot, reach: Int) {
   claim area.holds(nearest)
   claim if part.is_near(spot, reach) { nearest.is_near(spot, reach) }
 
+  // It's no further across, and no further down.
   prove (nearest.x - spot.x) * (nearest.x - spot.x) <= (part.x - spot.x) * (part.x - spot.x)
   prove (nearest.y - spot.y) * (nearest.y - spot.y) <= (part.y - spot.y) * (part.y - spot.y)
 }
@@ -92,9 +96,10 @@ proof fn triangle_inequality(a: Spot, b: Spot, c: Spot, first: Int, second: Int)
 
   spec (p, q, r, s) = (a.x - b.x, a.y - b.y, b.x - c.x, b.y - c.y)
   spec (dot, cross) = (p * r + q * s, p * s - q * r)
+
+  // This is Lagrange's identity, which bounds the dot product.
   prove dot * dot + cross * cross == (p * p + q * q) * (r * r + s * s)
   products_keep_order(p * p + q * q, first * first, r * r + s * s, second * second)
-  prove (first * first) * (second * second) == (first * second) * (first * second)
   no_side_is_longer(dot, cross, first * second)
 }
 
