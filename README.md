@@ -29,33 +29,53 @@ words, in which "not" and "never" count as rude. The plane always arrives, howev
 
 ## The rules that it keeps
 
-Each proof is about the calls that return, and none covers drawing or the page's handlers. The
-claims share their definitions of the plane's top, a splash's reach and a legible word with the
-code, and those definitions are only tested.
+Each proof is about the calls that return, and none covers drawing, sound or the page's handlers.
+The claims share the outline of the plane's top with the code. A test checks that it's the outline
+that's drawn.
 
 **Each drop marks the same spot on the plane and on the flat copy.** There's one list of marks. It's
 painted once, and both pictures are cut from that painting.
+- Proved: each drop that the plane has passed has landed exactly once, and none lands early. A
+  landing never moves, and every drop has landed by the far window.
+- Proved: a drop lands inside the ring, while it's raining, and wets only a word that the ring
+  covers. That's the ring at the instant when the drop lands, which may be between two frames. The
+  compiler checks that nothing else on the page wets the letter.
 - Proved: the marks are exactly the drops that came down on the top of the plane. No two spots there
-  fold to the same point, and each wing stays on its own side. A word is blurred by exactly the marks
-  that are within a splash of it.
-- Only tested: that the pictures put each spot where the fold does, that a word gets wet only while
-  it's exposed, and that the wetter wing sags.
+  fold to the same point, and each wing stays on its own side.
+- Checked whenever a route is made: its showers come one after another, between the two windows.
+- Only tested: how many drops a shower has, and how they're spread. So is the drawing, by reading
+  pixels from both pictures: a single drop on each keel, wing and tip, with the plane level and
+  banked each way, and the ring in two kinds of rain.
+
+**Drops blur the ink and weigh their wing down.**
+- Proved: a word is washed out exactly when five marks are within a splash of it, which is 6 of the
+  sheet's 760 units. No drop wets two words.
+- Proved: the plane is drawn toward a tilt in which the wing with more drops is lower than the stick
+  alone would put it, and equal wings add no roll. Another drop never lifts the wing that it's on.
+- Only tested: that the plane follows that tilt, and that it always arrives.
 
 **The delivered text is the original with some words removed, in the original order.**
 - Proved: the delivered words are all of the original's words that are still legible, in order, and
   a dry letter arrives whole. No flight changes the original, no word comes back once it's washed
   out, and a drop does nothing to a word that's out of its reach.
-- Only tested: splitting the text into words, laying them out, and showing them at the window.
+- Proved: every word lies wholly on the top of the plane, where a drop would wet it. The words are
+  in reading order and clear of each other. A note of up to nine words, each no wider than a quarter
+  of the sheet, always fits.
+- Only tested: splitting the text into words, that longer notes fit, and that the ring can be
+  steered onto a word. So is what the page does with the words: on random notes, randomly steered,
+  those that can still be read in the flat copy's pixels are the ones that are shown at the window,
+  given to the voice and answered.
 
 **The reply depends only on the words that survive.**
 - Proved: any two letters that leave the same words get the same reply. The recipient takes offense
-  exactly when a rude word arrives, and gives no heart unless a kind one does. Having fewer rude
-  words or more kind ones never costs a heart.
-- Only tested: which words are rude or kind, and what the reply says. The recipient's name is in a
-  heading, and is no part of the reply.
+  exactly when a rude word arrives, and gives no heart unless a kind one does. The hearts follow the
+  scale under How to play, and having fewer rude words or more kind ones never costs one.
+- Only tested: which words are rude or kind, what the reply says, and saving the hearts. The
+  recipient's name is in a heading, and is no part of the reply.
 
 Tests also check that a slow automatic pilot can win each note, and that a plane left alone can't.
-Nobody has listened to the sound: a test only checks that a flight can be played with it on.
+Nobody has listened to the sound. Tests check what the voice is told to say and when it's stopped,
+but of the browser's own speech and the other sounds, only that a flight can be played with them on.
 
 ## The code
 
@@ -67,6 +87,7 @@ All of it is in site/src.
 | draw/ | The paper, the plane and the town, on 2D canvases |
 | game.stet, controls.stet | The state, and the input that changes it |
 | easel.stet, sound.stet, progress.stet | What follows the state: the pictures, the sound and the saved hearts |
+| luck.stet, voice.stet | The ports for the rain's seed and for speech, which tests replace |
 | app.stet, views/ | The markup |
 
 It uses Stet's look, icons and dialog. It leaves out widgets/tabs for choosing a note, since tabs
