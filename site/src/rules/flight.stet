@@ -106,7 +106,13 @@ pub fn Flight.landing_of(self, drop: Drop) -> Spot {
 }
 
 // The roll that the water adds.
-pub fn Flight.sag(self) -> F64 { sag_for(@letter.water_on(:right) - @letter.water_on(:left)) }
+pub fn Flight.sag(self) -> F64 {
+  spec left = @letter.marks.count(mark => mark.x < middle)
+  spec right = @letter.marks.count(mark => mark.x > middle)
+  claim result == sag_for(right - left)
+
+  sag_for(@letter.water_on(:right) - @letter.water_on(:left))
+}
 
 // The tilt that the plane is drawn toward, in still air, while the stick is held here.
 fn Flight.resting_tilt(self, stick: Tilt) -> Tilt {
