@@ -40,3 +40,10 @@ test "a word that's washed out might as well not have been written" {
 }
 
 test "any words at all get a reply" (words: List<Text>) { expect reply_to(words).lines.size >= 3 }
+
+test "an insult is noticed even if there's no space after it" {
+  reply = reply_for("Dear sweet, kind, lovely friend, you stupid,ugly idiot—I hate...you")
+  expect reply.mood == :furious
+  expect reply.lines[1..3]
+    == ["“Stupid”? It is the only face I have.", "“Hate”? I shall remember that."]
+}
