@@ -1,3 +1,5 @@
+import unicode
+import ./journey { Token, hearts_for }
 import ./letter { written }
 
 fn reply_for(text: Str) -> Reply { deliver(written(text)).reply }
@@ -46,4 +48,47 @@ test "an insult is noticed even if there's no space after it" {
   expect reply.mood == :furious
   expect reply.lines[1..3]
     == ["“Stupid”? It is the only face I have.", "“Hate”? I shall remember that."]
+}
+
+table Joint | text: Str {
+  comma     | ","
+  stop      | "."
+  dots      | "..."
+  ellipsis  | "…"
+  shout     | "?!"
+  hyphen    | "-"
+  dash      | "—"
+  slash     | "/"
+  bracket   | ")("
+  quote     | ",'"
+  star      | "*"
+  underline | "_"
+  heart     | "❤️"
+}
+
+// A word, how it ends, and whether a space follows.
+type Scrawl = List<(Token, Joint, Bool)> where 1 <= it.size <= 12
+
+test "the hearts and the reply are the same with or without spaces after the punctuation" (
+  scrawl: Scrawl,
+) {
+  tokens = scrawl.map(((token, _, _)) => token)
+  spaced = scrawl.map(((token, joint, _)) => "{token.text}{joint.text}")
+  cramped = scrawl.map(((token, joint, has_space)) => {
+    "{token.text}{joint.text}{if has_space { " " } else { "" }}"
+  })
+
+  reply = reply_to(unicode.words(cramped.join("")).map(word => Text(word)))
+  expect reply.mood.hearts == hearts_for(tokens)
+  expect (reply.mood is :furious | :hurt | :wary) == tokens.any(token => token.tone == :rude)
+
+  // A puzzled reply says how many words there are on the sheet.
+  if reply.mood != :puzzled { expect reply == reply_to(spaced) }
+}
+
+test "a subject is noticed wherever it's joined on" {
+  expect reply_for(each("Sorry,cake", "cake/sorry", "é,sorry.The-cake")).lines[1..3] == [
+    "You wrote “sorry”, and I thought you were cross with me.",
+    "I am sorry about the cake. It was, for what it's worth, magnificent.",
+  ]
 }
