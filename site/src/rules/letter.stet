@@ -49,7 +49,7 @@ pub fn Letter.write(text: Str) -> Letter? {
   Letter { original, words, marks: [] }
 }
 
-fn words_of(text: Str) -> List<Text> { unicode.words(text).map(word => Text(word)) }
+pub fn words_of(text: Str) -> List<Text> { unicode.words(text).map(word => Text(word)) }
 
 // A drop that misses the paper does nothing.
 pub fn Letter.catch_drop(edit self, spot: Spot) {

@@ -1,5 +1,5 @@
 // How the recipient takes the words that arrive.
-import ./tone { count_of, tone_of }
+import ./tone { count_of, parts_of, tone_of, tone_of_part }
 
 // It takes this many kind words, and no rude one, to be forgiven outright.
 pub const kind_enough = 5
@@ -14,8 +14,9 @@ pub table Mood | hearts: Int | verdict: Str {
 }
 
 pub fn mood_after(words: [Text]) -> Mood {
+  spec parts = words.flat_map(word => parts_of(word))
   spec is_rude = any word in words { tone_of(word) == :rude }
-  spec is_kind = any word in words { tone_of(word) == :kind }
+  spec is_kind = any part in parts { tone_of_part(part) == :kind }
 
   // Nobody takes offense at a letter that has no rude word, or overlooks one that's there.
   claim (result is :furious | :hurt | :wary) == is_rude
@@ -25,8 +26,8 @@ pub fn mood_after(words: [Text]) -> Mood {
 
   // This is the scale that README.md gives. Its numbers are written out, so that a change to the
   // code's own can't pass unnoticed.
-  spec rude = words.count(word => tone_of(word) == :rude)
-  spec kind = words.count(word => tone_of(word) == :kind)
+  spec rude = parts.count(part => tone_of_part(part) == :rude)
+  spec kind = parts.count(part => tone_of_part(part) == :kind)
   claim (result.hearts == 3) == (rude == 0 and kind >= 5)
   claim (result.hearts == 2) == (rude == 0 and 1 <= kind <= 4)
   claim (result.hearts == 1) == (1 <= rude <= 2 and kind > rude)

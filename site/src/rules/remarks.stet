@@ -1,4 +1,4 @@
-// What the recipient has to say about particular words, each of which is given in its bare form.
+// What the recipient has to say about particular words, each spelled as tone.parts_of gives it.
 
 pub table retort(word: Str) -> Literal? {
   "greedy"                 => "It was one slice. It was a large slice, but it was one."

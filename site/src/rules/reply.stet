@@ -3,7 +3,7 @@
 import ./letter { Letter, is_abridged }
 import ./mood { Mood, mood_after }
 import ./remarks
-import ./tone { Tone, bare, tone_of }
+import ./tone { noticed, parts_of }
 
 pub data Reply { mood: Mood, lines: List<Text> }
 
@@ -52,15 +52,16 @@ table manners(mood: Mood) -> (Literal, Literal) {
 
 // Quotes the first and the last of the rude words.
 fn complaints(words: [Text]) -> List<Text> {
-  ends_of(spoken(words, :rude)).map(word => {
+  ends_of(noticed(:rude, words)).map(word => {
     retort = remarks.retort(word) else "I shall remember that."
     "“{capitalized(word)}”? {retort}"
   })
 }
 
 fn compliments(words: [Text]) -> List<Text> {
-  quoted = ends_of(spoken(words, :kind)).map(word => "“{word}”").join(" and ")
-  topics = ends_of(words.filter_map(word => remarks.fond_remark(bare(word))).map(it => Text(it)))
+  quoted = ends_of(noticed(:kind, words)).map(word => "“{word}”").join(" and ")
+  parts = words.flat_map(word => parts_of(word))
+  topics = ends_of(parts.filter_map(part => remarks.fond_remark(part)).map(it => Text(it)))
   ["You wrote {quoted}, and I thought you were cross with me."] + topics
 }
 
@@ -72,10 +73,6 @@ fn bafflement(words: [Text]) -> Text {
   "I can make out {words.size.with_noun("word", "words")}, and I am none the wiser."
 }
 
-fn spoken(words: [Text], tone: Tone) -> List<Text> {
-  words.filter(word => tone_of(word) == tone).map(word => bare(word))
-}
-
 // The first and the last, or just the first if they're the same.
 fn ends_of(items: [Text]) -> List<Text> {
   first = items.first() else return []
@@ -83,5 +80,5 @@ fn ends_of(items: [Text]) -> List<Text> {
   if first == last { [first] } else { [first, last] }
 }
 
-// Every word that has a tone is in ASCII, so its first byte is its first letter.
+// Every part that has a tone is in ASCII, so its first byte is its first letter.
 fn capitalized(word: Str) -> Text { word[..1].upper_ascii() + word[1..] }

@@ -1,6 +1,5 @@
-import unicode
 import ./journey { Token, hearts_for }
-import ./letter { written }
+import ./letter { words_of, written }
 
 fn reply_for(text: Str) -> Reply { deliver(written(text)).reply }
 
@@ -78,7 +77,7 @@ test "the hearts and the reply are the same with or without spaces after the pun
     "{token.text}{joint.text}{if has_space { " " } else { "" }}"
   })
 
-  reply = reply_to(unicode.words(cramped.join("")).map(word => Text(word)))
+  reply = reply_to(words_of(cramped.join("")))
   expect reply.mood.hearts == hearts_for(tokens)
   expect (reply.mood is :furious | :hurt | :wary) == tokens.any(token => token.tone == :rude)
 

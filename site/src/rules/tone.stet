@@ -30,31 +30,37 @@ const kindnesses = listed("""
 
 fn listed(words: Str) -> List<Text> { words.words().list().map(word => Text(word)) }
 
+// A word on the sheet runs from one space to the next, so it can be several to the recipient, as
+// "oaf,idiot" is. These are its parts, in lower case and without their punctuation.
+pub fn parts_of(word: Str) -> List<Text> {
+  spelling = unicode.lower(word).replace("’", "'").replace("‘", "'")
+  unicode
+    .split_where(spelling, it => it != '\'' and unicode.is_punctuation_or_symbol(it))
+    .map(part => Text(unicode.trim_where(part, it => not unicode.is_letter(it))))
+    .filter(part => not part.is_empty())
+}
+
+pub fn tone_of_part(part: Str) -> Tone {
+  if insults.has(part) or denials.has(part) { return :rude }
+  if kindnesses.has(part) { :kind } else { :plain }
+}
+
+// The parts of these words that have this tone, in order.
+pub fn noticed(tone: Tone, words: [Text]) -> List<Text> {
+  words.flat_map(word => parts_of(word)).filter(part => tone_of_part(part) == tone)
+}
+
+pub fn count_of(tone: Tone, words: [Text]) -> Size { noticed(tone, words).size }
+
+// A word is washed out as a whole, so it's marked as rude if any part of it is.
 pub fn tone_of(word: Str) -> Tone {
-  spelling = bare(word)
-  if insults.has(spelling) or denials.has(spelling) { return :rude }
-  if kindnesses.has(spelling) { :kind } else { :plain }
+  parts = parts_of(word)
+  if parts.any(part => tone_of_part(part) == :rude) { return :rude }
+  if parts.any(part => tone_of_part(part) == :kind) { :kind } else { :plain }
 }
 
-pub fn count_of(tone: Tone, words: [Text]) -> Size { words.count(word => tone_of(word) == tone) }
-
-// A word in lower case, without the punctuation around it.
-pub fn bare(word: Str) -> Text {
-  var spelling = "", pending = ""
-  for character in unicode.lower(word).replace("’", "'").chars {
-    if unicode.is_letter(character) {
-      spelling.add(pending)
-      spelling.push_char(character)
-      pending = ""
-    } else if not spelling.is_empty() {
-      pending.push_char(character)
-    }
-  }
-
-  spelling
-}
-
-expect bare("“Don’t!”") == "don't" and bare("...") == ""
+expect parts_of("“Don’t!”") == ["don't"] and parts_of("...").is_empty()
+expect parts_of("Oaf—pig-headed") == ["oaf", "pig", "headed"]
 expect tone_of("IDIOT!!") == :rude and tone_of("(never)") == :rude
 expect tone_of("Love,") == :kind and tone_of("glove") == :plain and tone_of("") == :plain
 expect kindnesses.all(word => tone_of(word) == :kind)

@@ -1,11 +1,11 @@
 // The button and the dialog for writing a note of one's own.
 import icons { Icon }
-import unicode
 import widgets/dialog
 import ../game
+import ../rules/letter { words_of }
 import ../rules/mood { kind_enough }
 import ../rules/own_note { compose }
-import ../rules/tone { Tone, bare, tone_of }
+import ../rules/tone { Tone, noticed }
 
 // A draft outlasts the dialog, so that it can be reworded after a flight.
 var recipient = ""
@@ -57,7 +57,7 @@ pub view Composer() {
 
 // The recipient only knows some words, so the writer is shown which of theirs count.
 view Noticed(label: Str, tone: Tone) {
-  live words = unicode.words(@text).filter(word => tone_of(word) == tone).map(word => bare(word))
+  live words = noticed(tone, words_of(@text))
 
   <dt>{label}</dt>
   <dd class={tone.name}>

@@ -48,3 +48,13 @@ test "writing pauses a flight, and canceling keeps both the flight and the draft
   tab.click("Write your own")
   expect tab.value("Note").starts_with("You oaf")
 }
+
+test "words that are joined are each listed and counted" {
+  tab = open_game()
+  tab.click("Write your own")
+  tab.type("To", "Al")
+  tab.type("Note", "You lazy,lovely oaf—sorry...thanks")
+  expect tab.texts(css("dialog dd")) == ["lazy, oaf", "lovely, sorry, thanks"]
+  tab.click("Fold it")
+  expect tallies(tab) == ["2 of 2", "3 of 3"]
+}
