@@ -63,3 +63,21 @@ test "a letter that's kept dry arrives as it was written, and can be tried again
   tab.click("Try again")
   expect reply(tab).is_empty() and tab.is_visible("Drizzle ahead")
 }
+
+test "a double click on Skip leaves the reply to be read" {
+  set_time_limit(120s)
+  tab = open_game()
+  tab.click("Fly it")
+  point_at_sheet(tab, 380, 20)
+  wait_to_arrive(tab)
+  wait(1s)
+  tab.point_at("Skip to the reply", 30.0, 12.0)
+  for _ in 0..2 {
+    tab.pointer_down()
+    tab.pointer_up()
+    wait(200ms)
+  }
+
+  wait(2s)
+  expect reply(tab).first() == "How dare you."
+}
