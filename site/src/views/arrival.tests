@@ -1,4 +1,4 @@
-import test_tabs { BrowserTab, TestColor, css, wait }
+import test_tabs { BrowserTab, TestColor, becomes_true, css, wait }
 import ../player { open_game, point_at_sheet, read_out, reply, wait_to_arrive, wash_the_cake_note }
 
 with test_tabs
@@ -80,4 +80,38 @@ test "a double click on Skip leaves the reply to be read" {
 
   wait(2s)
   expect reply(tab).first() == "How dare you."
+}
+
+// Someone who's reaching for Skip can't stop at once, whether it goes because they've pressed it or
+// because the reading has ended.
+test "no click or key puts a reply away before it can have been seen" {
+  set_time_limit(120s)
+  tab = open_game()
+  tab.click("Fly it")
+  point_at_sheet(tab, 380, 20)
+  wait_to_arrive(tab)
+  if each(true, false) { tab.press_in("Skip to the reply", "enter") }
+  expect becomes_true(15s, () => not reply(tab).is_empty())
+  for _ in 0..3 {
+    for key in ["enter", "space"] {
+      tab.press(key)
+      expect not reply(tab).is_empty()
+    }
+
+    for button in tab.bounding_boxes(css(".cards button")) {
+      cards = tab.bounding_box(css(".cards"))
+      (x, y) = (button.x + button.width / 2.0, button.y + button.height / 2.0)
+      tab.point_at(css(".cards"), x - cards.x, y - cards.y)
+      tab.pointer_down()
+      tab.pointer_up()
+      expect not reply(tab).is_empty()
+    }
+
+    wait(250ms)
+  }
+
+  // A moment later, the keyboard can go on without looking for the button.
+  wait(500ms)
+  tab.press("enter")
+  expect reply(tab).is_empty() and tab.is_visible("Drizzle ahead")
 }
