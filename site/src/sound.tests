@@ -38,6 +38,7 @@ test "what's spoken is what arrived, and only while the sound is on and the lett
   expect not Voice.is_speaking
   tab.click("Sound")
   expect Voice.said == [arrived, arrived] and Voice.is_speaking
+  wait(1s)
   tab.click("Try again")
   expect Voice.said.size == 2 and not Voice.is_speaking
 }

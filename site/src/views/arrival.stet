@@ -23,8 +23,17 @@ pub view Arrival(delivery: Delivery) {
   </div>
 }
 
+// The reply's buttons take the place of Skip, so they wait out any press that was meant for it.
+const time_to_notice = 1s
+
 view Answer(reply: Reply) {
+  var can_leave = false
   live should_move_on = reply.mood.hearts >= 2 and game.note.next() is not none
+
+  task allow_leaving {
+    await sleep(time_to_notice)
+    @can_leave = true
+  }
 
   <section class="answer light" aria-label="The reply">
     <h2>"{game.note.recipient} writes back"</h2>
@@ -39,7 +48,8 @@ view Answer(reply: Reply) {
       if game.note.next() is some(next) {
         <button
           class.primary={@should_move_on}
-          autofocus={@should_move_on}
+          disabled={not @can_leave}
+          autofocus={@can_leave and @should_move_on}
           on.click={game.choose(next)}
         >
           "Next note"
@@ -47,7 +57,8 @@ view Answer(reply: Reply) {
       }
       <button
         class.primary={not @should_move_on}
-        autofocus={not @should_move_on}
+        disabled={not @can_leave}
+        autofocus={@can_leave and not @should_move_on}
         on.click={game.start()}
       >
         "Try again"

@@ -60,6 +60,7 @@ test "a letter that's kept dry arrives as it was written, and can be tried again
   // Escape mustn't send a plane that has landed back into the air.
   tab.press("escape")
   expect tab.is_visible("Furious")
+  wait(1s)
   tab.click("Try again")
   expect reply(tab).is_empty() and tab.is_visible("Drizzle ahead")
 }

@@ -15,6 +15,7 @@ test "hearts are kept after a reload, and the next note follows" {
   wash_the_cake_note(tab)
   wait_to_arrive(tab)
   tab.click("Skip to the reply")
+  wait(1s)
   tab.click("Next note")
   expect tab.has_text(css(".notice"), "Mr Pike's window") and tallies(tab) == ["6 of 6", "5 of 5"]
   tab.reload()
