@@ -58,3 +58,14 @@ test "words that are joined are each listed and counted" {
   tab.click("Fold it")
   expect tallies(tab) == ["2 of 2", "3 of 3"]
 }
+
+test "a note of one's own outlasts a reload" {
+  tab = open_game()
+  tab.click("Write your own")
+  tab.type("To", "Al")
+  tab.type("Note", "You lovely oaf")
+  tab.click("Fold it")
+  tab.reload()
+  tab.click("Write your own")
+  expect tab.value("To") == "Al" and tab.value("Note") == "You lovely oaf"
+}
