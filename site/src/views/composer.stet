@@ -1,5 +1,6 @@
 // The button and the dialog for writing a note of one's own.
 import icons { Icon }
+import storage
 import widgets/dialog
 import ../game
 import ../rules/letter { words_of }
@@ -7,12 +8,13 @@ import ../rules/mood { kind_enough }
 import ../rules/own_note { compose }
 import ../rules/tone { Tone, noticed }
 
-// A draft outlasts the dialog, so that it can be reworded after a flight.
-var recipient = ""
-var text = ""
+// A draft outlasts the dialog, so that it can be reworded after a flight, and a reload too. It goes
+// when the tab is closed, so that an angry note isn't left for the browser's next user.
+live recipient = storage.slot("recipient", Text(""), area: :tab)
+live text = storage.slot("note", Text(""), area: :tab)
 var is_open = false
 
-live draft = compose(@recipient, @text)
+live draft = compose(@recipient.value, @text.value)
 
 fn open() {
   game.pause()
@@ -34,8 +36,24 @@ pub view Composer() {
     <dialog.Dialog aria-label="Your own note" on.close={@is_open = false}>
       <form on.submit={fold_it()}>
         <h2>"Get it off your chest"</h2>
-        <label>"To" <input maxlength="20" autocomplete="off" value={edit @recipient}/></label>
-        <label>"Note" <textarea rows="4" maxlength="400" value={edit @text}></textarea></label>
+        <label>
+          "To"
+          <input
+            maxlength="20"
+            autocomplete="off"
+            value={@recipient.value}
+            on.input={@recipient.set(value)}
+          />
+        </label>
+        <label>
+          "Note"
+          <textarea
+            rows="4"
+            maxlength="400"
+            value={@text.value}
+            on.input={@text.set(value)}
+          ></textarea>
+        </label>
         <dl>
           <Noticed label="Rude words" tone={:rude}/>
           <Noticed label="Kind words" tone={:kind}/>
@@ -57,7 +75,7 @@ pub view Composer() {
 
 // The recipient only knows some words, so the writer is shown which of theirs count.
 view Noticed(label: Str, tone: Tone) {
-  live words = noticed(tone, words_of(@text))
+  live words = noticed(tone, words_of(@text.value))
 
   <dt>{label}</dt>
   <dd class={tone.name}>
