@@ -1,6 +1,7 @@
 // Paints the letter, ink and water, on a canvas that isn't shown. The flat copy and the plane both
 // take their picture from it, so a drop is only ever painted once.
 import browser
+import unicode
 import vectors { vec2 }
 import ../rules/handwriting
 import ../rules/layout
@@ -126,7 +127,7 @@ fn emphasize(paper: Pen, area: Area, tone: Tone) {
 fn strokes_of(text: Str) -> Path2D {
   strokes = Path2D()
   var x = 0
-  for character in text.chars {
+  for character in unicode.graphemes(text) {
     if handwriting.glyph(character) is some(glyph) {
       // No hand keeps exactly to the line.
       strokes.add_path(Path2D(glyph.strokes), e: x, f: scatter(x, text.size) - 0.5)
@@ -139,15 +140,10 @@ fn strokes_of(text: Str) -> Path2D {
 }
 
 fn print_unknown(paper: Pen, text: Str, color: Str) {
-  var x = 0
-  for character in text.chars {
-    if handwriting.glyph(character) is none {
-      paper.font = "20px sans-serif"
-      paper.fill_style = color
-      paper.fill_text("{character}", x, 0, handwriting.advance(character) - 1)
-    }
-
-    x += handwriting.advance(character)
+  paper.font = "20px sans-serif"
+  paper.fill_style = color
+  for print in handwriting.prints_in(text) {
+    paper.fill_text(print.text, print.start, 0, print.end - print.start - 1)
   }
 }
 

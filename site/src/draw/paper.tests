@@ -24,9 +24,9 @@ fn ink_along(tab: BrowserTab, area: Area, below: Int) -> List<Int> {
 
 test "a word in Hebrew isn't spelled backward on the sheet" {
   tab = open_sharply()
-  area = throw_note(tab, "שלום").letter.words[0].area
+  area = throw_note(tab, "לאמא").letter.words[0].area
 
-  // Only the second of its four letters is this tall.
+  // Only the first of its four letters is this tall.
   tall = ink_along(tab, area, -23)
   expect not tall.is_empty() and tall.all(x => x > 0)
 }

@@ -9,8 +9,9 @@ pub data Glyph { width: Int, strokes: Str }
 pub const scale_in_tenths = 18
 
 // A character that the hand doesn't know is printed in a font, and squeezed into a fixed width.
-pub fn advance(character: Char) -> Int {
-  glyph(character)?.width else if unicode.char_width(character) == 2 { 24 } else { 12 }
+// Here a character is all that a reader takes for one, such as a letter with its accents.
+pub fn advance(character: Str) -> Int {
+  glyph(character)?.width else if unicode.display_width(character) >= 2 { 24 } else { 12 }
 }
 
 // How wide a word is on the sheet.
@@ -18,12 +19,34 @@ pub fn width_of(word: Str) -> Int {
   claim result >= 0
 
   var width = 0
-  for character in word.chars { width += advance(character) }
+  for character in unicode.graphemes(word) { width += advance(character) }
   width * scale_in_tenths / 10
 }
 
-pub fn glyph(character: Char) -> Glyph? {
-  (width, strokes) = try shape(character)
+// A run of characters that the hand doesn't know, and the room that it has, in a glyph's units.
+// They're printed together, since a font may join them or set them from right to left.
+pub data Print { text: Text, start: Int, end: Int }
+
+pub fn prints_in(word: Str) -> List<Print> {
+  var prints = List<Print>(), x = 0
+  for character in unicode.graphemes(word) {
+    end = x + advance(character)
+    if glyph(character) is none {
+      if prints.last()?.end != x { prints.push(Print { text: "", start: x, end }) }
+      edit print = prints[prints.size - 1]
+      print.text.add(character)
+      print.end = end
+    }
+
+    x = end
+  }
+
+  prints
+}
+
+pub fn glyph(character: Str) -> Glyph? {
+  [only] = character.chars.list() else return none
+  (width, strokes) = try shape(only)
   Glyph { width, strokes }
 }
 
@@ -105,5 +128,9 @@ table shape(character: Char) -> (Int, Literal)? {
 }
 
 expect width_of("rain") == (8 + 11 + 6 + 11) * 18 / 10
-expect width_of("é") == 21 and glyph('é') is none
+expect width_of("é") == 21 and width_of("e\u{301}") == 21 and glyph("é") is none
 expect width_of("雨") == 43
+expect prints_in("rain").is_empty()
+
+expect prints_in("نعم!👍🏽")
+  == [Print { text: "نعم", start: 0, end: 36 }, Print { text: "👍🏽", start: 42, end: 66 }]
