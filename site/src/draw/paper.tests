@@ -2,7 +2,8 @@ import random
 import test_tabs { BrowserTab, wait }
 import ../luck { Luck }
 import ../player { flat_color, open_game }
-import ../twin { KnownRain, throw_note }
+import ../rules/flight { Flight }
+import ../twin { KnownRain, Move, fly, throw_note }
 
 with test_tabs, Luck = KnownRain { number: 3 }
 
@@ -47,4 +48,25 @@ test "each letter of a word that's read from the right is where its reader expec
   })
 
   for place in 1..4 { expect tails[place] < tails[place - 1] - 8 }
+}
+
+// Holds the start of a word in the rain, so that no mark comes near its end.
+fn wet_the_start(tab: BrowserTab, edit twin: Flight, drops: Int) {
+  area = twin.letter.words[0].area
+  while twin.letter.words[0].drops < drops {
+    fly(tab, edit twin, Move { x: area.left + 30, y: area.center().y, frames: 1 })
+  }
+}
+
+// How much darker than the paper each point is, along a row through the last part of a word.
+fn ink_at_the_end(tab: BrowserTab, area: Area) -> List<Int> {
+  List.filled_by(40, step => 245 - flat_color(tab, area.right - 80 + step, area.top + 22).g)
+}
+
+test "a word in Russian leaves a smear when it's washed out" {
+  set_time_limit(120s)
+  tab = open_sharply()
+  var twin = throw_note(tab, "Достопримечательность")
+  wet_the_start(tab, edit twin, 5)
+  expect ink_at_the_end(tab, twin.letter.words[0].area).any(ink => ink >= 10)
 }
