@@ -51,9 +51,10 @@ test "each letter of a word that's read from the right is where its reader expec
 }
 
 // Holds the start of a word in the rain, so that no mark comes near its end.
-fn wet_the_start(tab: BrowserTab, edit twin: Flight, drops: Int) {
-  area = twin.letter.words[0].area
-  while twin.letter.words[0].drops < drops {
+fn wet_the_start(tab: BrowserTab, edit twin: Flight, position: Int, drops: Int) {
+  area = twin.letter.words[position].area
+  while twin.letter.words[position].drops < drops {
+    expect not twin.has_arrived()
     fly(tab, edit twin, Move { x: area.left + 30, y: area.center().y, frames: 1 })
   }
 }
@@ -65,8 +66,27 @@ fn ink_at_the_end(tab: BrowserTab, area: Area) -> List<Int> {
 
 test "a word in Russian leaves a smear when it's washed out" {
   set_time_limit(120s)
-  tab = open_sharply()
+  tab = open_game()
   var twin = throw_note(tab, "Достопримечательность")
-  wet_the_start(tab, edit twin, 5)
+  wet_the_start(tab, edit twin, 0, 5)
   expect ink_at_the_end(tab, twin.letter.words[0].area).any(ink => ink >= 10)
+}
+
+test "ink spreads as it gets wet, and is left as a smear, whatever the alphabet" {
+  set_time_limit(240s)
+  tab = open_sharply()
+  var twin = throw_note(tab, "understanding Здравствуйте ευχαριστούμε ולכשתתעוררו")
+  for position in 0..4 {
+    area = twin.letter.words[position].area
+    dry = ink_at_the_end(tab, area)
+    wet_the_start(tab, edit twin, position, 3)
+    expect twin.letter.words[position].is_legible()
+    wet = ink_at_the_end(tab, area)
+    wet_the_start(tab, edit twin, position, 5)
+    washed = ink_at_the_end(tab, area)
+
+    spread = [dry, wet, washed].map(row => row.count(ink => ink >= 10))
+    expect spread[0] < spread[1] and spread[0] < spread[2]
+    expect wet.any(ink => ink >= 80) and washed.all(ink => ink < 60)
+  }
 }
