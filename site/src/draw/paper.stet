@@ -3,7 +3,7 @@
 import browser
 import unicode
 import vectors { vec2 }
-import ../rules/handwriting
+import ../rules/handwriting { Print }
 import ../rules/layout
 import ../rules/letter { Letter, Word, drops_to_wash }
 import ../rules/sheet { Area, Spot }
@@ -86,15 +86,13 @@ fn paint_word(paper: Pen, word: Word) {
   paper.translate(word.area.left, word.area.top + layout.baseline)
   scale = F64(handwriting.scale_in_tenths) / 10.0
   paper.transform(scale, 0, -slant * scale, scale, 0, 0)
-  strokes = strokes_of(word.text)
+  paper.font = "20px sans-serif"
+  lettering = Lettering { strokes: strokes_of(word.text), prints: handwriting.prints_in(word.text) }
   if word.is_legible() {
-    bleed(paper, strokes, ink(tone), wetness)
-    paper.line_width = 1.55 + 0.6 * wetness
-    paper.stroke_style = "rgb({ink(tone)} / {1.0 - 0.65 * wetness})"
-    paper.stroke(strokes)
-    print_unknown(paper, word.text, "rgb({ink(tone)} / {1.0 - 0.65 * wetness})")
+    bleed(paper, lettering, ink(tone), wetness)
+    lettering.write(paper, "rgb({ink(tone)} / {1.0 - 0.65 * wetness})", 1.55 + 0.6 * wetness)
   } else {
-    smear(paper, strokes, ink(tone))
+    smear(paper, lettering, ink(tone))
   }
 
   paper.restore()
@@ -124,6 +122,17 @@ fn emphasize(paper: Pen, area: Area, tone: Tone) {
   }
 }
 
+// A word's ink, both where it's handwritten and where it's printed in a font.
+data Lettering { strokes: Path2D, prints: List<Print> }
+
+fn Lettering.write(self, paper: Pen, color: Str, nib_width: F64) {
+  paper.line_width = nib_width
+  paper.stroke_style = color
+  paper.stroke(@strokes)
+  paper.fill_style = color
+  for print in @prints { paper.fill_text(print.text, print.start, 0, print.room()) }
+}
+
 fn strokes_of(text: Str) -> Path2D {
   strokes = Path2D()
   var x = 0
@@ -139,30 +148,31 @@ fn strokes_of(text: Str) -> Path2D {
   strokes
 }
 
-fn print_unknown(paper: Pen, text: Str, color: Str) {
-  paper.font = "20px sans-serif"
-  paper.fill_style = color
-  for print in handwriting.prints_in(text) {
-    paper.fill_text(print.text, print.start, 0, print.end - print.start - 1)
-  }
-}
-
 // Wide, faint strokes stand in for a blur, which not every browser's canvas has.
-fn bleed(paper: Pen, strokes: Path2D, color: Str, wetness: F64) {
+fn bleed(paper: Pen, lettering: Lettering, color: Str, wetness: F64) {
   if wetness == 0.0 { return }
   paper.stroke_style = "rgb({color} / 0.11)"
   for spread in [3.0, 6.0, 9.0] {
     paper.line_width = 1.5 + spread * wetness
-    paper.stroke(strokes)
+    paper.stroke(lettering.strokes)
+    for print in lettering.prints { paper.stroke_text(print.text, print.start, 0, print.room()) }
   }
 }
 
 // What's left of a word that's washed out has run toward the tail, and has no shape to read.
-fn smear(paper: Pen, strokes: Path2D, color: Str) {
+fn smear(paper: Pen, lettering: Lettering, color: Str) {
+  // A line stands in for what's printed, since an emoji keeps its shape however it's stroked.
+  stain = Path2D()
+  stain.add_path(lettering.strokes)
+  for print in lettering.prints {
+    stain.move_to(print.start + 2, -6)
+    stain.line_to(print.end - 4, -6)
+  }
+
   paper.stroke_style = "rgb({color} / 0.03)"
   for width in [8, 10, 12, 14, 16] {
     paper.line_width = width
-    paper.stroke(strokes)
+    paper.stroke(stain)
     paper.translate(0.3, 0.9)
   }
 }

@@ -2,8 +2,8 @@ import random
 import test_tabs { BrowserTab, wait }
 import ../luck { Luck }
 import ../player { flat_color, open_game }
-import ../rules/flight { Flight }
-import ../twin { KnownRain, Move, fly, throw_note }
+import ../rules/flight { Flight, Tilt }
+import ../twin { KnownRain, Move, fly, follow, throw_note }
 
 with test_tabs, Luck = KnownRain { number: 3 }
 
@@ -53,10 +53,18 @@ test "each letter of a word that's read from the right is where its reader expec
 // Holds the start of a word in the rain, so that no mark comes near its end.
 fn wet_the_start(tab: BrowserTab, edit twin: Flight, position: Int, drops: Int) {
   area = twin.letter.words[position].area
-  while twin.letter.words[position].drops < drops {
-    expect not twin.has_arrived()
-    fly(tab, edit twin, Move { x: area.left + 30, y: area.center().y, frames: 1 })
+  drift = Tilt { roll: twin.sag() }.exposed_spot().x - sheet.middle
+  aim = Move { x: area.left + 30 - drift, y: area.center().y, frames: 1 }
+
+  // Each move of the pointer is slow in Chromium, so this finds how long to hold just one.
+  var ahead = copy twin, frames = 0
+  while ahead.letter.words[position].drops < drops {
+    expect not ahead.has_arrived()
+    follow(edit ahead, aim)
+    frames += 1
   }
+
+  fly(tab, edit twin, Move { ..aim, frames })
 }
 
 // How much darker than the paper each point is, along a row through the last part of a word.

@@ -23,9 +23,12 @@ pub fn width_of(word: Str) -> Int {
   width * scale_in_tenths / 10
 }
 
-// A run of characters that the hand doesn't know, and the room that it has, in a glyph's units.
+// A run of characters that the hand doesn't know, and where it lies in its word, in a glyph's units.
 // They're printed together, since a font may join them or set them from right to left.
 pub data Print { text: Text, start: Int, end: Int }
+
+// This leaves a little space before the next character.
+pub fn Print.room(self) -> Int { @end - @start - 1 }
 
 pub fn prints_in(word: Str) -> List<Print> {
   var prints = List<Print>(), x = 0
