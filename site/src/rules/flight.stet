@@ -141,6 +141,9 @@ pub spec fn Flight.goes_on_from(self, earlier: Flight) -> Bool {
 pub fn Flight.advance(edit self, seconds: F64, stick: Tilt) {
   claim @goes_on_from(old self)
 
+  // Every step pulls toward the tilt that allows for the water.
+  claim before Flight.glide(_, _, toward) { identical(toward, (old self).resting_tilt(stick)) }
+
   steps = (seconds * steps_a_second).ceil().to_int_clamped()
   wanted = @resting_tilt(stick)
   for _ in 0..steps { @glide(seconds / F64(steps), wanted) }

@@ -23,8 +23,8 @@ pub fn width_of(word: Str) -> Int {
   width * scale_in_tenths / 10
 }
 
-// A run of characters that the hand doesn't know, and where it lies in its word, in a glyph's units.
-// They're printed together, since a font may join them or set them from right to left.
+// A run of characters that the hand doesn't know, and where it lies in its word, in a glyph's
+// units. They're printed together, since a font may join them or set them from right to left.
 pub data Print { text: Text, start: Int, end: Int }
 
 // This leaves a little space before the next character.

@@ -1,6 +1,7 @@
 // A letter, and what the rain has done to it. The plane and the flat copy are two pictures of this
 // one value, so neither has any marks of its own.
 import unicode
+import ./handwriting
 import ./layout
 import ./sheet { Area, Spot, Wing }
 
@@ -41,6 +42,12 @@ pub type Letter {
 pub fn Letter.write(text: Str) -> Letter? {
   claim if result is some(letter) {
     letter.original == words_of(text) and letter.marks.is_empty()
+  }
+
+  // A short note is never refused.
+  spec wanted = words_of(text)
+  claim if wanted.size <= 9 and every word in wanted { handwriting.width_of(word) <= 190 } {
+    result is not none
   }
 
   original = words_of(text)
