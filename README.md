@@ -20,12 +20,17 @@ the ring its way, and so does a gust. To keep the words dry, dip the nose.
 
 - **Mouse:** point at a word on the flat copy, or move over the town.
 - **Keys:** the arrows or WASD tilt the plane, and it stays as you leave it. P or Escape pauses.
+  The letters go by their places on a QWERTY keyboard.
 - **Touch:** touch a word, or drag across the sky.
 
 Five kind words and no rude one earn three hearts, and one to four earn two. One or two rude
-words still earn a heart if the kind ones outnumber them. There are five notes, whose best results
-are kept in your browser, and you can write your own. The recipient knows a fixed list of English
-words, in which "not" and "never" count as rude. The plane always arrives, however wet it is.
+words still earn a heart if the kind ones outnumber them. The plane always arrives, however wet it
+is. There are five notes, whose best results are kept in your browser.
+
+You can also write your own, which is kept until you close the tab. The recipient knows a fixed list
+of English words, in which "not" and "never" count as rude. Words that are joined by punctuation, as
+in "lazy,lovely" or "pig-headed", each count, but are washed out together. Other alphabets are
+printed in a font, and the words always go from left to right.
 
 ## The rules that it keeps
 
@@ -37,22 +42,23 @@ that's drawn.
 painted once, and both pictures are cut from that painting.
 - Proved: each drop that the plane has passed has landed exactly once, and none lands early. A
   landing never moves, and every drop has landed by the far window.
-- Proved: a drop lands inside the ring, while it's raining, and wets only a word that the ring
-  covers. That's the ring at the instant when the drop lands, which may be between two frames. The
-  compiler checks that nothing else on the page wets the letter.
+- Proved: a drop lands inside the ring, while it's raining, and wets only a word that's in the ring
+  or within a splash of it. That's the ring at the instant when the drop lands, which may be between
+  two frames. The compiler checks that nothing else on the page wets the letter.
 - Proved: the marks are exactly the drops that came down on the top of the plane. No two spots there
   fold to the same point, and each wing stays on its own side.
 - Checked whenever a route is made: its showers come one after another, between the two windows.
-- Only tested: how many drops a shower has, and how they're spread. So is the drawing, by reading
-  pixels from both pictures: a single drop on each keel, wing and tip, with the plane level and
-  banked each way, and the ring in two kinds of rain.
+- Only tested: how many drops a shower has, how they're spread, and which words are framed. So is
+  the drawing, by reading pixels from both pictures: a single drop on each keel, wing and tip, with
+  the plane level and banked each way, and the ring in two kinds of rain.
 
 **Drops blur the ink and weigh their wing down.**
 - Proved: a word is washed out exactly when five marks are within a splash of it, which is 6 of the
   sheet's 760 units. No drop wets two words.
-- Proved: the plane is drawn toward a tilt in which the wing with more drops is lower than the stick
+- Proved: the plane is pulled toward a tilt in which the wing with more drops is lower than the stick
   alone would put it, and equal wings add no roll. Another drop never lifts the wing that it's on.
-- Only tested: that the plane follows that tilt, and that it always arrives.
+- Only tested: that the plane follows that pull, and that it always arrives. So is the blur itself,
+  in four alphabets. An emoji fades without blurring.
 
 **The delivered text is the original with some words removed, in the original order.**
 - Proved: the delivered words are all of the original's words that are still legible, in order, and
@@ -70,12 +76,23 @@ painted once, and both pictures are cut from that painting.
 - Proved: any two letters that leave the same words get the same reply. The recipient takes offense
   exactly when a rude word arrives, and gives no heart unless a kind one does. The hearts follow the
   scale under How to play, and having fewer rude words or more kind ones never costs one.
-- Only tested: which words are rude or kind, what the reply says, and saving the hearts. The
-  recipient's name is in a heading, and is no part of the reply.
+- Only tested: which words are rude or kind, finding those that punctuation joins, what the reply
+  says, and saving the hearts. The recipient's name is in a heading, and is no part of the reply.
 
-Tests also check that a slow automatic pilot can win each note, and that a plane left alone can't.
+Tests also check that a slow automatic pilot can win each note, that a plane left alone can't, that
+your own note outlasts a reload, and that a press meant for Skip can't put the reply away.
 Nobody has listened to the sound. Tests check what the voice is told to say and when it's stopped,
 but of the browser's own speech and the other sounds, only that a flight can be played with them on.
+
+## Questions for the owner
+
+- **Should the recipient know more words?** "Idiots", "idiot's", "isn't" and "dont" aren't on the
+  list, so "This isn't love, you idiots" earns two hearts. The dialog shows which words count.
+- **Should words that punctuation joins be washed out separately?** Today the kind half of
+  "lazy,lovely" can't be saved. Splitting them would add a space to the delivered text.
+- **Should your own note outlast its tab?** It doesn't, so that an angry note isn't left behind.
+- **Should the sheet suit other languages?** A note in Hebrew or Arabic has its words from left to
+  right. Chinese has no spaces, so a sentence is one word, and one of over 15 characters won't fit.
 
 ## The code
 
