@@ -1,7 +1,8 @@
 import ./flight { Tilt }
+import ./letter { words_of, written }
 import ./mood { kind_enough }
 import ./reply { deliver }
-import ./tone { tone_of }
+import ./tone { Tone, noticed, tone_of }
 
 fn polite(note: Note) -> Text {
   note.flight(0).letter.original.filter(word => tone_of(word) != :rude).join(" ")
@@ -26,6 +27,65 @@ test "being forgiven takes every one of a note's kind words" {
   for note in all {
     expect note.flight(0).letter.original.count(word => tone_of(word) == :kind) == kind_enough
   }
+}
+
+fn noticed_in_each(tone: Tone) -> List<Text> {
+  all.map(note => noticed(tone, words_of(note.text)).join(" "))
+}
+
+test "each note has just the rude and kind words that it was written with" {
+  expect noticed_in_each(:rude) == [
+    "greedy thieving never stupid",
+    "ghastly hardly don't pompous tuneless not",
+    "spoiled selfish wretched horribly not never smug",
+    "petty clueless cannot miserable rarely idiotic not rot",
+    "vain cowardly turnip never dreadful no ridiculous not idiot",
+  ]
+  expect noticed_in_each(:kind) == [
+    "dear wonderful friend forgive love",
+    "sweetest please gifted glad thanks",
+    "darling lovely proud miss hugs",
+    "brilliant enjoy admire happy warmly",
+    "gorgeous loved joy marry kisses",
+  ]
+}
+
+// The lines of a reply, without its greeting and its farewell.
+fn remarks_on(text: Str) -> List<Text> {
+  lines = deliver(written(text)).reply.lines
+  lines[1..lines.size - 1]
+}
+
+test "each note has a reply of its own, both dry and washed clean" {
+  expect all.flat_map(note => remarks_on(note.text)) == [
+    "“Greedy”? It was one slice. It was a large slice, but it was one.",
+    "“Stupid”? It is the only face I have.",
+    "“Ghastly”? I have been practicing for nine years.",
+    "“Not”? Such a small word, and it spoils the whole sentence.",
+    "“Spoiled”? I wore your old shoes until I was twelve.",
+    "“Smug”? It is hard to help it, when one is always right.",
+    "“Petty”? I have filed this under P.",
+    "“Rot”? I shall do no such thing.",
+    "“Vain”? I showed this to my mirror, and we were both upset.",
+    "“Idiot”? This from someone who posts letters out of a window.",
+  ]
+  expect all.flat_map(note => remarks_on(polite(note))) == [
+    "You wrote “dear” and “love”, and I thought you were cross with me.",
+    "I am sorry about the cake. It was, for what it's worth, magnificent.",
+    "Sunday it is. I'll bring the eggs.",
+    "You wrote “sweetest” and “thanks”, and I thought you were cross with me.",
+    "Nobody has ever said that about my trumpet.",
+    "Leave your window open tonight. I know a slow one.",
+    "You wrote “darling” and “hugs”, and I thought you were cross with me.",
+    "I only took the scarf because it smells of home.",
+    "I'll be on the first train.",
+    "You wrote “brilliant” and “warmly”, and I thought you were cross with me.",
+    "You are the only one here who waters the fern.",
+    "On Monday you shall have the desk by the window.",
+    "You wrote “gorgeous” and “kisses”, and I thought you were cross with me.",
+    "I have forty more poems, and you shall hear them all.",
+    "You will? You WILL! I have just told the whole street.",
+  ]
 }
 
 // Aims at the first rude word that's left, allowing for the sag but not for the wind. With none
