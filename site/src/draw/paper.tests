@@ -15,6 +15,18 @@ fn open_sharply() -> BrowserTab {
   tab
 }
 
+test "denials, swearing and words with endings are in the ink of their tone" {
+  set_time_limit(120s)
+  tab = open_sharply()
+  hues = throw_note(tab, "isn't crap oaf's,friends darlings rates").letter.words.map(word => {
+    row = List.filled_by(10, step => flat_color(tab, word.area.left + step * 2, word.area.top + 22))
+    darkest = row.min_by(color => color.r + color.g + color.b) else panic("the row isn't empty")
+    if darkest.r > darkest.g { "red" } else if darkest.g > darkest.b { "green" } else { "blue" }
+  })
+
+  expect hues == ["red", "red", "red", "green", "blue"]
+}
+
 // Where there's ink along a row that's this far below a word's baseline, from the word's middle.
 fn ink_along(tab: BrowserTab, area: Area, below: Int) -> List<Int> {
   List

@@ -1,5 +1,6 @@
 import ./journey { Token, hearts_for }
 import ./letter { words_of, written }
+import ./tone { count_of, tone_of }
 
 fn reply_for(text: Str) -> Reply { deliver(written(text)).reply }
 
@@ -90,4 +91,77 @@ test "a subject is noticed wherever it's joined on" {
     "You wrote “sorry”, and I thought you were cross with me.",
     "I am sorry about the cake. It was, for what it's worth, magnificent.",
   ]
+}
+
+fn delivered_without(text: Str, unwanted: [Str]) -> Delivery {
+  var letter = written(text)
+  for word in copy letter.words {
+    if not unwanted.has(word.text) { continue }
+    for _ in 0..5 { letter.catch_drop(word.area.center()) }
+  }
+
+  deliver(letter)
+}
+
+// How many rude words there are, and how many kind ones.
+fn counts_in(text: Str) -> (Int, Int) {
+  (count_of(:rude, words_of(text)), count_of(:kind, words_of(text)))
+}
+
+test "a denial and an insult in the plural earn no heart until they're washed out" {
+  text = "This isn't love, you idiots"
+  reply = reply_for(text)
+  expect reply.mood == :hurt and reply.mood.hearts == 0
+  expect reply.lines[1..3] == [
+    "“Isn't”? I shall remember that.",
+    "“Idiots”? This from someone who posts letters out of a window.",
+  ]
+
+  washed = delivered_without(text, ["isn't", "idiots"])
+  expect washed.words.join(" ") == "This love, you" and washed.reply.mood.hearts == 2
+}
+
+test "five kindnesses that are each denied make the recipient furious" {
+  text = "You aren't kind, you aren't funny, you aren't clever, you aren't nice, "
+    + "you aren't my friend"
+  expect counts_in(text) == (5, 5) and reply_for(text).mood == :furious
+  expect delivered_without(text, ["aren't"]).reply.mood.hearts == 3
+}
+
+test "a refusal to marry isn't taken for a yes" {
+  (denial, quoted) = each(
+    ("wouldn't", "Wouldn't"),
+    ("wouldn’t", "Wouldn't"),
+    ("WOULDNT", "Wouldnt"),
+    ("én't", "Én't"),
+  )
+  reply = reply_for("I {denial} marry you")
+  expect reply.mood == :hurt
+  expect reply.lines
+    == ["Well. That stung.", "“{quoted}”? I shall remember that.", "I think I need a few days."]
+}
+
+test "kind words in the plural count once each, and are quoted with their endings" {
+  reply = reply_for("My friends, my darlings")
+  expect reply.mood.hearts == 2
+  expect reply.lines[1]
+    == "You wrote “friends” and “darlings”, and I thought you were cross with me."
+
+  listed = "Thanks, hugs, love, dear"
+  expect counts_in(listed) == (0, 4) and reply_for(listed).mood.hearts == 2
+}
+
+test "swearing costs a heart" {
+  expect reply_for("Dear sweet friend, you bastard").mood.hearts == 1
+}
+
+test "a word that only looks like a rude or a kind one is plain" {
+  text = "He'll want rates, gloves and knots"
+  expect counts_in(text) == (0, 0) and reply_for(text).mood == :puzzled
+}
+
+test "words that are joined each have their own ending" {
+  text = "oaf's,friends"
+  expect written(text).words.size == 1 and tone_of(text) == :rude
+  expect counts_in(text) == (1, 1) and reply_for(text).mood == :hurt
 }

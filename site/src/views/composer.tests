@@ -60,6 +60,29 @@ test "words that are joined are each listed and counted" {
   expect tallies(tab) == ["2 of 2", "3 of 3"]
 }
 
+test "the dialog, the counters, the reading and the reply agree on a denial and a plural" {
+  set_time_limit(120s)
+  tab = open_game()
+  tab.click("Write your own")
+  tab.type("To", "Al")
+  tab.type("Note", "This isn't love, you idiots")
+  expect tab.texts(css("dialog dd")) == ["isn't, idiots", "love"]
+  tab.click("Fold it")
+  expect tallies(tab) == ["2 of 2", "1 of 1"]
+  tab.click("Fly it")
+  point_at_sheet(tab, 380, 10)
+  wait_to_arrive(tab)
+  tab.click("Skip to the reply")
+  expect read_out(tab) == "This isn't love, you idiots"
+  expect tab.texts(css(".reading .rude")) == ["isn't", "idiots"]
+  expect tab.texts(css(".reading .kind")) == ["love,"]
+  expect reply(tab)[1..3] == [
+    "“Isn't”? I shall remember that.",
+    "“Idiots”? This from someone who posts letters out of a window.",
+  ]
+  expect tab.is_visible("Hurt") and tab.name_of(css(".verdict .hearts")) == "0 of 3 hearts"
+}
+
 test "a note of one's own outlasts a reload" {
   tab = open_game()
   tab.click("Write your own")
