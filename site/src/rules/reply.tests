@@ -1,6 +1,6 @@
 import ./journey { Token, hearts_for }
 import ./letter { words_of, written }
-import ./tone { count_of, tone_of }
+import ./tone { count_of, known_words, tone_of }
 
 fn reply_for(text: Str) -> Reply { deliver(written(text)).reply }
 
@@ -164,4 +164,29 @@ test "words that are joined each have their own ending" {
   text = "oaf's,friends"
   expect written(text).words.size == 1 and tone_of(text) == :rude
   expect counts_in(text) == (1, 1) and reply_for(text).mood == :hurt
+}
+
+test "a rude word is quoted with its ending, and gets the retort that it has without one" {
+  ending = each("s", "'s")
+  for word in known_words(:rude) {
+    expect reply_to([word + ending]).lines[1] == reply_to([word]).lines[1].replace("”", "{ending}”")
+  }
+}
+
+// These take from one to four bytes, and some have no capital.
+table Initial | small: Str | capital: Str {
+  latin | "q" | "Q"
+  accented | "é" | "É"
+  combining | "e\u{301}" | "E\u{301}"
+  cyrillic | "ж" | "Ж"
+  hebrew | "א" | "א"
+  chinese | "不" | "不"
+  deseret | "\u{10428}" | "\u{10400}"
+}
+
+test "any word that ends in n't hurts, and is quoted whole" (first: Initial, rest: List<Initial>) {
+  tail = rest.map(it => it.small).join("") + "n't"
+  reply = reply_to(["love", first.small + tail])
+  expect reply.mood == :hurt
+  expect reply.lines[1] == "“{first.capital}{tail}”? I shall remember that."
 }

@@ -41,6 +41,11 @@ pub fn parts_of(word: Str) -> List<Text> {
 }
 
 pub fn tone_of_part(part: Str) -> Tone {
+  // No list has to name a denial for it to be noticed.
+  claim if part.ends_with("n't") or part.ends_with("n'ts") or part.ends_with("n't's") {
+    result == :rude
+  }
+
   if insults.has(part) or denials.has(part) { return :rude }
   if kindnesses.has(part) { :kind } else { :plain }
 }
