@@ -27,10 +27,28 @@ Five kind words and no rude one earn three hearts, and one to four earn two. One
 words still earn a heart if the kind ones outnumber them. The plane always arrives, however wet it
 is. There are five notes, whose best results are kept in your browser.
 
-You can also write your own, which is kept until you close the tab. The recipient knows a fixed list
-of English words, in which "not" and "never" count as rude. Words that are joined by punctuation, as
-in "lazy,lovely" or "pig-headed", each count, but are washed out together. Other alphabets are
-printed in a font, and the words always go from left to right.
+You can also write your own, which is kept until you close the tab. Other alphabets are printed in
+a font, and the words always go from left to right.
+
+## What the recipient knows
+
+The recipient has fixed lists of rude and kind English words, and three rules.
+
+- **Denials.** Any word that ends in n't is rude. So are aint, arent, cant, couldnt, didnt, doesnt,
+  dont, hadnt, hasnt, havent, isnt, mustnt, shouldnt, wasnt, werent, wont and wouldnt, and listed
+  words such as "not" and "never".
+- **Swearing.** These are rude: arse, arsehole, ass, asshole, bastard, bitch, bloody, crap, fuck,
+  fucking, hell, piss and shit.
+- **Endings.** A rude or kind word with one s or 's added has that word's tone, as in "idiots",
+  "idiot's" and "friends". No other ending counts, so "rates" is plain. A word that's listed in its
+  own right, such as "thanks", counts once. The reply quotes a word with its ending, and "idiots"
+  gets the retort that "idiot" has.
+
+Case, curly apostrophes and the punctuation around a word make no difference. Words that punctuation
+joins, as in "lazy,lovely" or "pig-headed", each count, and are washed out together.
+
+The recipient knows nothing beyond that, such as sarcasm or a threat in plain words. The dialog
+shows which of your words count.
 
 ## The rules that it keeps
 
@@ -76,8 +94,11 @@ painted once, and both pictures are cut from that painting.
 - Proved: any two letters that leave the same words get the same reply. The recipient takes offense
   exactly when a rude word arrives, and gives no heart unless a kind one does. The hearts follow the
   scale under How to play, and having fewer rude words or more kind ones never costs one.
-- Only tested: which words are rude or kind, finding those that punctuation joins, what the reply
-  says, and saving the hearts. The recipient's name is in a heading, and is no part of the reply.
+- Proved: once a word is in lower case and free of punctuation, it's rude if it ends in n't, with or
+  without an s or 's after that.
+- Only tested: getting words into that form, which other words are rude or kind, their endings, what
+  the reply says, and saving the hearts. The recipient's name is in a heading, and is no part of the
+  reply.
 
 Tests also check that a slow automatic pilot can win each note, that a plane left alone can't, that
 your own note outlasts a reload, and that a press meant for Skip can't put the reply away.
@@ -86,8 +107,6 @@ but of the browser's own speech and the other sounds, only that a flight can be 
 
 ## Questions for the owner
 
-- **Should the recipient know more words?** "Idiots", "idiot's", "isn't" and "dont" aren't on the
-  list, so "This isn't love, you idiots" earns two hearts. The dialog shows which words count.
 - **Should words that punctuation joins be washed out separately?** Today the kind half of
   "lazy,lovely" can't be saved. Splitting them would add a space to the delivered text.
 - **Should your own note outlast its tab?** It doesn't, so that an angry note isn't left behind.

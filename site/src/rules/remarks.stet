@@ -1,6 +1,7 @@
 // What the recipient has to say about particular words, each spelled as tone.parts_of gives it.
 
-pub table retort(word: Str) -> Literal? {
+// A rude word is looked up without its ending, so "idiots" is answered as "idiot" is.
+pub table retort(stem: Str) -> Literal? {
   "greedy"                 => "It was one slice. It was a large slice, but it was one."
   "thieving"               => "It was in a shared fridge."
   "stupid"                 => "It is the only face I have."

@@ -1,9 +1,10 @@
 // The recipient's reply. They're given the surviving words and nothing else: not the letter that
 // they came from, the marks on it or how it was flown.
+import unicode
 import ./letter { Letter, is_abridged }
 import ./mood { Mood, mood_after }
 import ./remarks
-import ./tone { noticed, parts_of }
+import ./tone { noticed, parts_of, stem_of }
 
 pub data Reply { mood: Mood, lines: List<Text> }
 
@@ -53,7 +54,7 @@ table manners(mood: Mood) -> (Literal, Literal) {
 // Quotes the first and the last of the rude words.
 fn complaints(words: [Text]) -> List<Text> {
   ends_of(noticed(:rude, words)).map(word => {
-    retort = remarks.retort(word) else "I shall remember that."
+    retort = remarks.retort(stem_of(word)) else "I shall remember that."
     "“{capitalized(word)}”? {retort}"
   })
 }
@@ -80,5 +81,11 @@ fn ends_of(items: [Text]) -> List<Text> {
   if first == last { [first] } else { [first, last] }
 }
 
-// Every part that has a tone is in ASCII, so its first byte is its first letter.
-fn capitalized(word: Str) -> Text { word[..1].upper_ascii() + word[1..] }
+fn capitalized(word: Str) -> Text {
+  var text = ""
+  for (at, character) in unicode.char_indices(word) {
+    text.push_char(if at == 0 { unicode.title_char(character) } else { character })
+  }
+
+  text
+}

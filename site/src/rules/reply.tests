@@ -174,14 +174,14 @@ test "a rude word is quoted with its ending, and gets the retort that it has wit
 }
 
 // These take from one to four bytes, and some have no capital.
-table Initial | small: Str | capital: Str {
-  latin | "q" | "Q"
-  accented | "é" | "É"
-  combining | "e\u{301}" | "E\u{301}"
-  cyrillic | "ж" | "Ж"
-  hebrew | "א" | "א"
-  chinese | "不" | "不"
-  deseret | "\u{10428}" | "\u{10400}"
+table Initial | small: Str  | capital: Str {
+  latin       | "q"         | "Q"
+  accented    | "é"         | "É"
+  combining   | "e\u{301}"  | "E\u{301}"
+  cyrillic    | "ж"         | "Ж"
+  hebrew      | "א"         | "א"
+  chinese     | "不"        | "不"
+  deseret     | "\u{10428}" | "\u{10400}"
 }
 
 test "any word that ends in n't hurts, and is quoted whole" (first: Initial, rest: List<Initial>) {

@@ -15,10 +15,14 @@ const insults = listed("""
   worthless wretched
   """)
 
-// In an angry note, these are what turn a kindness into its opposite.
-const denials = listed(
-  "barely can't cannot didn't don't hardly never no nobody not nothing rarely scarcely won't"
-)
+const swearing =
+  listed("arse arsehole ass asshole bastard bitch bloody crap fuck fucking hell piss shit")
+
+// In an angry note, these turn a kindness into its opposite. So does any word that ends in n't.
+const denials = listed("""
+  aint arent barely cannot cant couldnt didnt doesnt dont hadnt hardly hasnt havent isnt mustnt
+  never no nobody not nothing rarely scarcely shouldnt wasnt werent wont wouldnt
+  """)
 
 const kindnesses = listed("""
   admire adore amazing beautiful beloved best brave brilliant care charming cherish clever darling
@@ -40,14 +44,26 @@ pub fn parts_of(word: Str) -> List<Text> {
     .filter(part => not part.is_empty())
 }
 
+fn tone_of_stem(stem: Str) -> Tone {
+  if insults.has(stem) or swearing.has(stem) { return :rude }
+  if denials.has(stem) or stem.ends_with("n't") { return :rude }
+  if kindnesses.has(stem) { :kind } else { :plain }
+}
+
+// A part without its one s or 's. One that has a tone in its own right, as "kiss" does, stays
+// whole.
+pub fn stem_of(part: Str) -> Str {
+  if tone_of_stem(part) != :plain { return part }
+  part.strip_suffix("'s") else part.strip_suffix("s") else part
+}
+
 pub fn tone_of_part(part: Str) -> Tone {
   // No list has to name a denial for it to be noticed.
   claim if part.ends_with("n't") or part.ends_with("n'ts") or part.ends_with("n't's") {
     result == :rude
   }
 
-  if insults.has(part) or denials.has(part) { return :rude }
-  if kindnesses.has(part) { :kind } else { :plain }
+  tone_of_stem(stem_of(part))
 }
 
 // The parts of these words that have this tone, in order.
