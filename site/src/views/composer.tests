@@ -130,3 +130,36 @@ test "what's been written is still there, whatever is done next" {
     expect (tab.value("To"), tab.value("Note")) == (name, note)
   }
 }
+
+test "a long paste keeps its end" {
+  pasted = "Dear Al, I am sorry.{" ".repeat(390)}You oaf"
+  tab = open_game()
+  tab.click("Write your own")
+  tab.type("To", "Al")
+  tab.paste("Note", pasted)
+  expect tab.value("Note").size == 417 and tab.value("Note") == pasted
+  expect tab.texts(css("dialog dd")) == ["oaf", "dear, sorry"]
+  tab.click("Fold it")
+  expect tab.name_of(css("#flat-copy")).ends_with("It reads: Dear Al, I am sorry. You oaf")
+}
+
+test "a paste that's far too long is kept and refused, and can be canceled" {
+  set_time_limit(120s)
+  pasted = "oaf ".repeat(5000)
+  tab = open_game()
+  tab.click("Write your own")
+  tab.type("To", "Al")
+  tab.paste("Note", pasted)
+  expect tab.value("Note").size == 20000 and tab.value("Note") == pasted
+  expect tab.is_visible("That won't fit on the plane. Take some of it back.")
+  expect tab.is_disabled("Fold it")
+  tab.click("Cancel")
+  expect not tab.is_visible("Fold it") and tab.is_visible("Fly it")
+}
+
+test "a name stops at 20 characters" {
+  tab = open_game()
+  tab.click("Write your own")
+  tab.paste("To", "Bartholomew Featherstone")
+  expect tab.value("To") == "Bartholomew Feathers"
+}
