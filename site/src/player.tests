@@ -1,5 +1,5 @@
 // What the page tests do and look at.
-import test_tabs { BrowserTab, TestColor, becomes_true, css, open_blank_tab }
+import test_tabs { BoundingBox, BrowserTab, TestColor, becomes_true, css, open_blank_tab }
 
 // Few frames keep a whole flight quick, and the plane handles the same.
 pub fn open_game() -> BrowserTab {
@@ -27,6 +27,15 @@ pub fn water(tab: BrowserTab) -> List<Text> { tab.texts(css(".water b")) }
 
 pub fn read_out(tab: BrowserTab) -> Text { tab.texts(css(".reading span:not(.unread)")).join(" ") }
 pub fn reply(tab: BrowserTab) -> List<Text> { tab.texts(css("#reply p")) }
+
+// Whether all of the target is inside the frame, as the page is scrolled now.
+pub fn is_inside(tab: BrowserTab, target: Str, frame: BoundingBox) -> Bool {
+  box = tab.bounding_box(target)
+  frame.x <= box.x
+    and box.x + box.width <= frame.x + frame.width
+    and frame.y <= box.y
+    and box.y + box.height <= frame.y + frame.height
+}
 
 pub fn wait_to_arrive(tab: BrowserTab) {
   expect becomes_true(60s, () => tab.is_visible("Skip to the reply"))

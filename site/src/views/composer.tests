@@ -1,6 +1,8 @@
 import random
 import test_tabs { css, wait }
-import ../player { open_game, point_at_sheet, read_out, reply, tallies, wait_to_arrive, water }
+import ../player {
+  is_inside, open_game, point_at_sheet, read_out, reply, tallies, wait_to_arrive, water,
+}
 
 with test_tabs
 
@@ -162,4 +164,29 @@ test "a name stops at 20 characters" {
   tab.click("Write your own")
   tab.paste("To", "Bartholomew Featherstone")
   expect tab.value("To") == "Bartholomew Feathers"
+}
+
+test "whatever is pasted is all kept, and leaves the advice and the buttons in view" {
+  set_time_limit(120s)
+  (width, height) = each((320, 568), (1000, 640))
+  var rng = random.new(width), pasted = ""
+  var pieces = ["oaf ", "Love,\n", "én't", "😡", " ", "\n"]
+  rng.shuffle(edit pieces)
+  tab = open_game()
+  tab.resize(width, height)
+  tab.click("Write your own")
+  for piece in pieces {
+    more = piece.repeat(500 + rng.below(2000))
+    tab.paste("Note", more)
+    pasted.add(more)
+    expect tab.value("Note").size == pasted.size and tab.value("Note") == pasted
+    expect not tab.overflows_horizontally(css("dialog, dialog dd"))
+    for target in ["Note", css("dialog [role=status]"), "Cancel", "Fold it"] {
+      expect is_inside(tab, target, tab.bounding_box(css("dialog")))
+    }
+  }
+
+  tab.reload()
+  tab.click("Write your own")
+  expect tab.value("Note") == pasted
 }
