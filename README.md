@@ -28,7 +28,9 @@ words still earn a heart if the kind ones outnumber them. The plane always arriv
 is. There are five notes, whose best results are kept in your browser.
 
 You can also write your own, which is kept until you close the tab. Other alphabets are printed in
-a font, and the words always go from left to right.
+a font, and the words always go from left to right. The box keeps all that you type or paste, and a
+note that won't fit on the plane can't be folded until you take some back. The name is limited to 20
+characters, of which an emoji may take two or more.
 
 ## What the recipient knows
 

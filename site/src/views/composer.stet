@@ -47,12 +47,7 @@ pub view Composer() {
         </label>
         <label>
           "Note"
-          <textarea
-            rows="4"
-            maxlength="400"
-            value={@text.value}
-            on.input={@text.set(value)}
-          ></textarea>
+          <textarea rows="4" value={@text.value} on.input={@text.set(value)}></textarea>
         </label>
         <dl>
           <Noticed label="Rude words" tone={:rude}/>
