@@ -1,16 +1,7 @@
-import test_tabs { BrowserTab, css, open_blank_tab, wait }
-import ./player { tallies, water }
+import test_tabs { css, wait }
+import ./player { open_on_a_phone, tallies, water }
 
 with test_tabs
-
-fn open_on_a_phone(width: Int, height: Int) -> BrowserTab {
-  tab = open_blank_tab()
-  tab.add_touch_screen()
-  tab.resize(width, height)
-  tab.set_frame_rate(4)
-  tab.visit("/")
-  tab
-}
 
 test "both pictures and the tallies fit on a phone, whichever way up it is" {
   (width, height) = each((375, 667), (844, 390))

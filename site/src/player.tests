@@ -10,6 +10,15 @@ pub fn open_game() -> BrowserTab {
   tab
 }
 
+pub fn open_on_a_phone(width: Int, height: Int) -> BrowserTab {
+  tab = open_blank_tab()
+  tab.add_touch_screen()
+  tab.resize(width, height)
+  tab.set_frame_rate(4)
+  tab.visit("/")
+  tab
+}
+
 pub fn flat_scale(tab: BrowserTab) -> F64 { tab.bounding_box(css("#flat-copy")).width / 760.0 }
 
 // These take a place on the sheet.
@@ -27,6 +36,10 @@ pub fn water(tab: BrowserTab) -> List<Text> { tab.texts(css(".water b")) }
 
 pub fn read_out(tab: BrowserTab) -> Text { tab.texts(css(".reading span:not(.unread)")).join(" ") }
 pub fn reply(tab: BrowserTab) -> List<Text> { tab.texts(css("#reply p")) }
+
+pub fn screen_of(width: Int, height: Int) -> BoundingBox {
+  BoundingBox { x: 0.0, y: 0.0, width: F64(width), height: F64(height) }
+}
 
 // Whether all of the target is inside the frame, as the page is scrolled now.
 pub fn is_inside(tab: BrowserTab, target: Str, frame: BoundingBox) -> Bool {

@@ -1,5 +1,8 @@
 import test_tabs { BrowserTab, TestColor, becomes_true, css, wait }
-import ../player { open_game, point_at_sheet, read_out, reply, wait_to_arrive, wash_the_cake_note }
+import ../player {
+  is_inside, open_game, open_on_a_phone, point_at_sheet, read_out, reply, screen_of, wait_to_arrive,
+  wash_the_cake_note,
+}
 
 with test_tabs
 
@@ -115,4 +118,16 @@ test "no click or key puts a reply away before it can have been seen" {
   wait(500ms)
   tab.press("enter")
   expect reply(tab).is_empty() and tab.is_visible("Drizzle ahead")
+}
+
+test "on an upright phone, the reply leaves the reading on the screen" {
+  set_time_limit(120s)
+  tab = open_on_a_phone(390, 664)
+  tab.tap("Fly it")
+  wait_to_arrive(tab)
+  wait(12s)
+  expect tab.is_enabled("Try again")
+  for target in [css(".reading"), css(".answer"), "Next note", "Try again"] {
+    expect is_inside(tab, target, screen_of(390, 664))
+  }
 }
