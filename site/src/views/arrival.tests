@@ -131,3 +131,28 @@ test "on an upright phone, the reply leaves the reading on the screen" {
     expect is_inside(tab, target, screen_of(390, 664))
   }
 }
+
+test "the reply is wholly in view, and so is the reading if there's room, whatever the screen" {
+  set_time_limit(120s)
+
+  // After the first, these only just have room for both or have too little, each way up.
+  (width, height) = each((390, 844), (390, 490), (320, 480), (932, 430), (667, 375))
+  screen = screen_of(width, height)
+  tab = open_on_a_phone(width, height)
+  tab.set_reduced_motion(true)
+  tab.tap("Fly it")
+  wait_to_arrive(tab)
+  tab.tap("Skip to the reply")
+  has_room = tab.bounding_box(css(".arrival")).height <= screen.height
+  wanted = if has_room { css(".arrival") } else { css(".answer") }
+
+  // It holds when the reply comes, and again when its button takes the focus, even if the page has
+  // been scrolled in between.
+  for is_ready in [false, true] {
+    expect tab.is_focused("Try again") == is_ready
+    expect is_inside(tab, wanted, screen)
+    expect is_inside(tab, wanted, tab.bounding_box(css(".cards")))
+    tab.scroll_by(css(".verdict"), 0.0, -500.0)
+    wait(1500ms)
+  }
+}
