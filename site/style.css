@@ -31,6 +31,9 @@ html, body { background: var(--night); }
   outline: none;
 }
 
+/* A reply may need the header's height too, so the page grows to let that be scrolled away. */
+.game:has(.answer) { height: auto; min-height: 100dvh; }
+
 .game > header { grid-area: header; display: flex; flex-wrap: wrap; align-items: center; gap: 8px 14px; }
 h1 { margin: 0 auto 0 0; font-size: 1.7rem; font-style: italic; font-weight: 400; color: var(--paper); }
 dialog { background: var(--panel); }

@@ -8,6 +8,9 @@
   width: min(100%, 52rem);
 }
 
+/* The page scrolls by whole pixels, which could leave a sliver out of view. */
+.arrival, .answer { scroll-margin-block: 1px; }
+
 section { display: grid; gap: 8px; padding: 14px 18px; border-radius: 12px; animation: rise 0.45s both; }
 h2 { font: 600 0.75rem var(--font-sans); letter-spacing: 0.08em; text-transform: uppercase; }
 blockquote { margin: 0; padding: 0; border: 0; color: inherit; font: 1.05rem / 1.4 var(--font-heading); overflow-wrap: anywhere; }

@@ -5,7 +5,7 @@ import ../rules/reply { Delivery, Reply }
 import ../rules/tone { tone_of }
 
 pub view Arrival(delivery: Delivery) {
-  <div class="arrival">
+  <div id="arrival" class="arrival">
     <section class="reading" aria-label="The letter, as it arrived">
       <h2>"{game.note.recipient} reads it out"</h2>
       <blockquote>
@@ -35,7 +35,16 @@ view Answer(reply: Reply) {
     @can_leave = true
   }
 
-  <section class="answer light" aria-label="The reply">
+  // This runs again as a button takes the focus, since the browser may scroll to that alone. The
+  // reply goes first, so that it's the one in view if there's no room for both.
+  task bring_into_view {
+    restart on @can_leave
+
+    Window.scroll_into_view("answer")
+    Window.scroll_into_view("arrival")
+  }
+
+  <section id="answer" class="answer light" aria-label="The reply">
     <h2>"{game.note.recipient} writes back"</h2>
     <blockquote id="reply">
       for i, line in reply.lines key i { <p style.animation-delay="{i * 350}ms">{line}</p> }
