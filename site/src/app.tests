@@ -1,5 +1,7 @@
-import test_tabs { TestColor, css, wait }
-import ./player { exposed, flat_color, open_game, point_at_sheet, tallies, water }
+import test_tabs { BrowserTab, TestColor, css, wait }
+import ./player {
+  exposed, flat_color, open_game, open_on_a_phone, point_at_sheet, tallies, wait_to_arrive, water,
+}
 
 with test_tabs
 
@@ -123,4 +125,24 @@ test "up dips the nose, and down dips the tail" {
   tab.key_up(key)
   wait(1500ms)
   expect exposed(tab).split_text(" · ").list().has(word)
+}
+
+fn write_to(tab: BrowserTab, name: Str) {
+  tab.tap("Write your own")
+  tab.paste("To", name)
+  tab.type("Note", "You oaf")
+  tab.tap("Fold it")
+}
+
+test "a note to twenty W's doesn't make a small phone scroll sideways" {
+  set_time_limit(120s)
+  tab = open_on_a_phone(320, 568)
+  write_to(tab, "W".repeat(20))
+  expect not tab.overflows_horizontally(css("html"))
+  tab.tap("Fly it")
+  expect not tab.overflows_horizontally(css("html"))
+  wait_to_arrive(tab)
+  expect not tab.overflows_horizontally(css("html"))
+  wait(3s)
+  expect tab.is_enabled("Try again") and not tab.overflows_horizontally(css("html"))
 }
