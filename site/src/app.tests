@@ -1,4 +1,5 @@
-import test_tabs { BrowserTab, TestColor, css, wait }
+import random
+import test_tabs { BrowserTab, TestColor, becomes_true, css, wait }
 import ./player {
   exposed, flat_color, open_game, open_on_a_phone, point_at_sheet, tallies, wait_to_arrive, water,
 }
@@ -145,4 +146,27 @@ test "a note to twenty W's doesn't make a small phone scroll sideways" {
   expect not tab.overflows_horizontally(css("html"))
   wait(3s)
   expect tab.is_enabled("Try again") and not tab.overflows_horizontally(css("html"))
+}
+
+// Whether the name is all there, and nothing spills out of its box or is cut off.
+fn has_room_for(tab: BrowserTab, name: Str, place: Str) -> Bool {
+  tab.has_text(css(place), name) and not tab.overflows_horizontally(css("html, .cards, {place}"))
+}
+
+test "a name fits wherever it's shown, however wide its characters are" {
+  set_time_limit(120s)
+  (width, height) = each((320, 568), (390, 664), (568, 320))
+  var rng = random.new(width)
+  wide = ["W", "Щ", "Ǆ", "‱", "@"]
+  name = List.filled_by(20, _ => Text(wide[rng.below(wide.size)])).join("")
+  tab = open_on_a_phone(width, height)
+  write_to(tab, name)
+  expect has_room_for(tab, name, ".notice")
+  tab.tap("Fly it")
+  expect becomes_true(60s, () => tab.has_text(css(".forecast"), "Clear skies"))
+  expect has_room_for(tab, name, ".forecast")
+  wait_to_arrive(tab)
+  expect has_room_for(tab, name, ".reading")
+  wait(3s)
+  expect has_room_for(tab, name, ".answer")
 }
