@@ -46,6 +46,9 @@ canvas { display: block; width: 100%; }
 .cards { grid-area: stage; z-index: 1; display: grid; padding: 16px; overflow-y: auto; }
 .cards:not(:has(section)) { display: none; }
 
+/* A name with no spaces can be wider than a phone. */
+.stage, .cards { overflow-wrap: anywhere; }
+
 .notice {
   place-self: start center;
   display: grid;
