@@ -27,10 +27,18 @@ Five kind words and no rude one earn three hearts, and one to four earn two. One
 words still earn a heart if the kind ones outnumber them. The plane always arrives, however wet it
 is. There are five notes, whose best results are kept in your browser.
 
-You can also write your own, which is kept until you close the tab. Other alphabets are printed in
-a font, and the words always go from left to right. The box keeps all that you type or paste, and a
-note that won't fit on the plane can't be folded until you take some back. The name is limited to 20
-characters, of which an emoji may take two or more.
+When the reply comes, the page scrolls to show all of it and all of the reading. If the screen is
+too short for both, it shows the reply.
+
+## A note of your own
+
+- The box keeps all that you type or paste. A note that won't fit on the plane can't be folded until
+  you take some of it back.
+- The name is limited to 20 characters, of which an emoji may take two or more.
+- The note goes when its tab is closed, so that an angry one isn't left behind.
+- Words run from left to right, even in Hebrew or Arabic. Other alphabets are printed in a font.
+- Words are divided only at spaces, tabs and line breaks. So a sentence in Chinese is one word, and
+  one of over 15 characters won't fit.
 
 ## What the recipient knows
 
@@ -103,17 +111,13 @@ painted once, and both pictures are cut from that painting.
   reply.
 
 Tests also check that a slow automatic pilot can win each note, that a plane left alone can't, that
-your own note outlasts a reload, and that a press meant for Skip can't put the reply away.
+your own note outlasts a reload, and that a press meant for Skip can't put the reply away. On a few
+sizes of screen, they check that a long paste is kept with the dialog's buttons in view, that the
+reading and the reply are in view together, and that a wide name is neither cut off nor makes the
+page scroll sideways.
+
 Nobody has listened to the sound. Tests check what the voice is told to say and when it's stopped,
 but of the browser's own speech and the other sounds, only that a flight can be played with them on.
-
-## Questions for the owner
-
-- **Should words that punctuation joins be washed out separately?** Today the kind half of
-  "lazy,lovely" can't be saved. Splitting them would add a space to the delivered text.
-- **Should your own note outlast its tab?** It doesn't, so that an angry note isn't left behind.
-- **Should the sheet suit other languages?** A note in Hebrew or Arabic has its words from left to
-  right. Chinese has no spaces, so a sentence is one word, and one of over 15 characters won't fit.
 
 ## The code
 
