@@ -25,10 +25,36 @@ the ring its way, and so does a gust. To keep the words dry, dip the nose.
 
 Five kind words and no rude one earn three hearts, and one to four earn two. One or two rude
 words still earn a heart if the kind ones outnumber them. The plane always arrives, however wet it
-is. There are five notes, whose best results are kept in your browser.
+is.
 
 When the reply comes, the page scrolls to show all of it and all of the reading. If the screen is
 too short for both, it shows the reply.
+
+## Stories
+
+There are five quarrels, and each is a story of three flights with four endings. After the opening
+note, "Write back" opens a warm note if it earned two or three hearts, and otherwise a sore one.
+
+Each later note holds a **choice**: two plain words, boxed in violet ink, of which the writer can
+only mean one. A letter **settles** it by earning two hearts or more with exactly one of the pair,
+and the reply then answers that word. With two hearts and both words, the reply asks which was
+meant, and otherwise it doesn't mention the choice. A choice never changes the hearts.
+
+The warm and the sore note share a pair, whose word picks one of two third notes. That note's own
+word picks one of two endings. Until a choice is settled the story waits, and the page says why.
+
+## Letters
+
+"Letters" pauses any flight, and shows each story's letters so far and the endings that you've found.
+
+- A letter is kept in your browser once it arrives, settled or not. A note of your own never is.
+- Any kept letter can be flown again. The new one replaces it on arrival, and the letters after it
+  go. An abandoned flight changes nothing, and an ending that's been found stays found.
+- A letter that no longer follows from those kept, as when another tab has changed the story, is
+  answered. It isn't kept, and finds no ending.
+- Choosing a story opens the note that it's waiting on, or its opening note if it's finished. The
+  hearts on its button are its opening note's best.
+- A damaged save, or a browser that won't store one, never stops play.
 
 ## A note of your own
 
