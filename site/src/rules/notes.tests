@@ -1,3 +1,6 @@
+import codec
+import random
+import sha256
 import ./flight { Tilt }
 import ./letter { words_of, written }
 import ./mood { kind_enough }
@@ -120,4 +123,31 @@ test "a plane that's left to itself, or kept dry, wins nothing" {
       expect hearts_won(note, seed, _ => Tilt { dive: 1.25 }) == 0
     }
   }
+}
+
+// Every word alone, every word beside a kind one, and drawn parts of the note. Half of those have
+// no rude word, which would seldom happen by chance.
+fn abridgments(note: Note) -> List<Text> {
+  var rng = random.new(1)
+  drawn = List.filled_by(300, turn => {
+    var kept = List<Text>()
+    for word in words_of(if turn % 2 == 0 { polite(note) } else { note.text }) {
+      if rng.below(10) <= turn / 30 { kept.push(word) }
+    }
+
+    kept.join(" ")
+  })
+
+  words_of(note.text).flat_map(word => [word, "love {word}"]) + drawn
+}
+
+// The digests were taken before there were stories.
+test "whatever arrives of an opening note gets the reply that it always has" {
+  digests = all.map(note => {
+    replies = abridgments(note).map(text => deliver(written(text)).reply)
+    transcript = replies.map(it => "{it.mood.verdict}: {it.lines.join(" / ")}").join("\n")
+    Text(codec.hex(sha256.sha256(transcript)).first_bytes(12))
+  })
+
+  expect digests == ["f447a7453203", "d1a0dd7f01c6", "f0af1f028541", "84dbc3c34045", "cfae38bd8ab8"]
 }
