@@ -1,4 +1,5 @@
 // What the recipient has to say about particular words, each spelled as tone.parts_of gives it.
+import ./choice { Choice, Side }
 
 // A rude word is looked up without its ending, so "idiots" is answered as "idiot" is.
 pub table retort(stem: Str) -> Literal? {
@@ -43,4 +44,38 @@ pub table fond_remark(word: Str) -> Literal? {
   "poems"   => "I have forty more poems, and you shall hear them all."
   "marry"   => "You will? You WILL! I have just told the whole street."
   else      => none
+}
+
+// These answer the word that settles a choice. Each names that word, and not the other.
+pub table answer(choice: Choice, side: Side) -> Literal {
+  :flavor     | :first  => "Lemon! I shall stand by the oven and not touch anything."
+  :flavor     | :second => "Ginger! Leave the measuring to me. I have a feel for it."
+  :last_slice | :first  => "The vicar it is. You carry it, and I'll walk ten paces behind."
+  :last_slice | :second => "The landlord, yes. Let us mention the boiler while he chews."
+  :kitchen    | :first  => "A padlock is only fair. Where will you be keeping the key?"
+  :kitchen    | :second => "A shopfront! I have always wanted to be paid to stand near buns."
+  :concert    | :first  => "A duet! Bring any instrument. I shall be louder than it."
+  :concert    | :second => "A recital! I shall keep it short, and stop at dawn."
+  :instrument | :first  => "A tuba. At last, someone for the street to blame."
+  :instrument | :second => "The triangle is mostly waiting, and you live next door to me."
+  :engagement | :first  => "The opera! I have been told that I make people want to scream."
+  :engagement | :second => "The ferry! An audience that cannot leave."
+  :hobby      | :first  => "Knitting, then. You start at one end, and I'll start at the other."
+  :hobby      | :second => "Skating, then. If you fall, I shall be right there, laughing."
+  :muffler    | :first  => "The giraffe, of course. I'll hold the ladder, and take the credit."
+  :muffler    | :second => "The lighthouse, of course. It has looked cold for years."
+  :loan       | :first  => "Your diary! It will be a treat to read it with the light on."
+  :loan       | :second => "Send the tortoise. I need someone that I can beat to the door."
+  :reward     | :first  => "A promotion is approved. You may move seven desks to the left."
+  :reward     | :second => "A holiday is approved. I have had to look up how it's done."
+  :reform     | :first  => "An end to meetings. Let us find a time to discuss it."
+  :reform     | :second => "An end to neckties. We shall see who has a neck."
+  :souvenir   | :first  => "Send the donkey, with two references."
+  :souvenir   | :second => "Send the deckchair. I have heard of sitting back."
+  :wedding    | :first  => "The chapel! I shall begin my vows at once. I may need more ink."
+  :wedding    | :second => "A balloon! I am not at all afraid. The ink is shaking by itself."
+  :vows       | :first  => "A limerick. Five lines! It will be like packing a whale."
+  :vows       | :second => "A whisper. Then I shall have to stand very close."
+  :honeymoon  | :first  => "An iceberg! I'll bring both of my socks."
+  :honeymoon  | :second => "An orchard! One can hardly miss a thing that size."
 }

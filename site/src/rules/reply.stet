@@ -1,6 +1,7 @@
 // The recipient's reply. They're given the surviving words and nothing else: not the letter that
 // they came from, the marks on it or how it was flown.
 import unicode
+import ./choice { Choice }
 import ./letter { Letter, is_abridged }
 import ./mood { Mood, mood_after }
 import ./remarks
@@ -31,6 +32,11 @@ pub proof fn only_the_words_matter(one: Letter, other: Letter) {
 fn reply_to(words: [Text]) -> Reply {
   claim result.mood == mood_after(words)
 
+  // The word that settles a choice is answered in a line of its own.
+  claim every choice in Choice.all {
+    if choice.outcome(words) is :settled(side) { result.lines.has(remarks.answer(choice, side)) }
+  }
+
   mood = mood_after(words)
   middle = match mood {
     :furious | :hurt | :wary => complaints(words)
@@ -38,8 +44,9 @@ fn reply_to(words: [Text]) -> Reply {
     :puzzled => [bafflement(words)]
   }
 
+  answers = Choice.all.filter_map(choice => answer_to(choice, words))
   (opening, closing) = manners(mood)
-  Reply { mood, lines: [Text(opening)] + middle + [Text(closing)] }
+  Reply { mood, lines: [Text(opening)] + middle + answers + [Text(closing)] }
 }
 
 table manners(mood: Mood) -> (Literal, Literal) {
@@ -64,6 +71,16 @@ fn compliments(words: [Text]) -> List<Text> {
   parts = words.flat_map(word => parts_of(word))
   topics = ends_of(parts.filter_map(part => remarks.fond_remark(part)).map(it => Text(it)))
   ["You wrote {quoted}, and I thought you were cross with me."] + topics
+}
+
+fn answer_to(choice: Choice, words: [Text]) -> Text? {
+  match choice.outcome(words) {
+    :settled(side) => Text(remarks.answer(choice, side))
+    :unsettled(:both_words) => {
+      "But you wrote both “{choice.first}” and “{choice.second}”. Which did you mean?"
+    }
+    :unsettled(:too_few_hearts | :neither_word) => none
+  }
 }
 
 fn bafflement(words: [Text]) -> Text {
