@@ -1,12 +1,20 @@
-// The notes that there are to throw, from the easiest to the hardest. Each has just enough kind
-// words to be forgiven, and reads well once its rude words are gone.
+// The notes that open the stories, from the easiest to the hardest. Each has just enough kind words
+// to be forgiven, and reads well once its rude words are gone.
+import ./choice { Choice }
 import ./flight { Flight }
 import ./letter { Letter }
 import ./weather { Rain, Route, Shower }
 
 pub type Hour = afternoon | sunset | dusk | night | dawn
 
-pub data Note { title: Text, recipient: Text, text: Text, hour: Hour, route: Route }
+pub data Note {
+  title: Text,
+  recipient: Text,
+  text: Text,
+  hour: Hour,
+  route: Route,
+  choice: Choice? = none,
+}
 
 pub fn Note.flight(self, seed: Int) -> Flight {
   letter = Letter.write(@text) else panic("a note has to fit on the sheet")

@@ -2,6 +2,7 @@ import codec
 import random
 import sha256
 import ./flight { Tilt }
+import ./pilot { careful_stick, flown }
 import ./letter { words_of, written }
 import ./mood { kind_enough }
 import ./reply { deliver }
@@ -91,27 +92,13 @@ test "each note has a reply of its own, both dry and washed clean" {
   ]
 }
 
-// Aims at the first rude word that's left, allowing for the sag but not for the wind. With none
-// left, or in a downpour, it dives.
-fn careful_stick(flight: Flight) -> Tilt {
-  shelter = Tilt { dive: 1.1 }
-  if flight.route.shower_from(flight.distance)?.rain == :downpour { return shelter }
-  word = flight.letter.words.first_where(it => it.is_legible() and tone_of(it.text) == :rude)
-    else return shelter
-  center = word.area.center()
-  Tilt.exposing(F64(center.x), F64(center.y)) - Tilt { roll: flight.sag() }
-}
-
-// The pilot only looks twice a second, which is slower than a person.
 fn hearts_won(note: Note, seed: Int, pilot: fn(Flight) -> Tilt) -> Int {
-  var flight = note.flight(seed)
-  while not flight.has_arrived() { flight.advance(0.5, pilot(flight)) }
-  deliver(flight.letter).reply.mood.hearts
+  deliver(flown(note, seed, pilot)).reply.mood.hearts
 }
 
 test "a careful pilot is usually forgiven" {
   for note in all {
-    hearts = List.filled_by(10, seed => hearts_won(note, seed, careful_stick))
+    hearts = List.filled_by(10, seed => hearts_won(note, seed, it => careful_stick(it)))
     expect hearts.count(won => won == 3) >= 6
   }
 }

@@ -28,6 +28,15 @@ pub table retort(stem: Str) -> Literal? {
   "turnip"                 => "The turnip is a noble vegetable."
   "dreadful"               => "Some of them even rhymed."
   "ridiculous"             => "I knelt in a puddle."
+  "goblin"                 => "I only live under the stairs because the rent is lower."
+  "pig"                    => "Pigs are clean, clever, and good at finding things."
+  "revolting"              => "It is mostly jam."
+  "rat"                    => "A rat would have left you the crumbs. I was thorough."
+  "gross"                  => "That is twelve dozen, and I only had the one."
+  "smelly"                 => "That is vanilla."
+  "weasel"                 => "I was quite open about it, once you had seen me."
+  "thief"                  => "I think of myself as a taster."
+  "slob"                   => "I know where everything is. It is on the floor."
   else                     => none
 }
 
@@ -43,6 +52,10 @@ pub table fond_remark(word: Str) -> Literal? {
   "monday"  => "On Monday you shall have the desk by the window."
   "poems"   => "I have forty more poems, and you shall hear them all."
   "marry"   => "You will? You WILL! I have just told the whole street."
+  "spoon"   => "I have cleared my whole afternoon for that spoon."
+  "humming" => "I only hum when I can smell the oven."
+  "zest"    => "Some of the zest was knuckle, but I'm glad that you noticed."
+  "firemen" => "One of the firemen has come back with his own plate."
   else      => none
 }
 

@@ -1,0 +1,7 @@
+// The stories, from the easiest to the hardest. A later note has just five kind words, and reads
+// well without its rude words and either of its pair. It has a subject of its own in remarks.stet,
+// and no word whose remark or retort there belongs to another story.
+import ./stories/cake
+import ./story { Story }
+
+pub const all: List<Story> = [cake.quarrel]
