@@ -37,26 +37,48 @@ pub table retort(stem: Str) -> Literal? {
   "weasel"                 => "I was quite open about it, once you had seen me."
   "thief"                  => "I think of myself as a taster."
   "slob"                   => "I know where everything is. It is on the floor."
+  "atrocious"              => "The newspaper called it tireless."
+  "pest"                   => "The council has sent a man twice, and he stayed to listen."
+  "obnoxious"              => "I can do it louder, if that would help."
+  "clown"                  => "I was with the circus for one season only."
+  "lousy"                  => "I shall take that as a musical term."
+  "insufferable"           => "And yet you have suffered me since 1998."
+  "horrid"                 => "I had a very good teacher, in the next bed."
+  "brat"                   => "I am thirty-four, and I am telling Mother."
+  "hideous"                => "People do say that we have the same taste."
+  "toad"                   => "You put one in my boot in 2009, and I have not forgotten."
+  "traitor"                => "She had biscuits. You would have talked too."
+  "spiteful"               => "I shall get you back for that."
+  "snob"                   => "One prefers to say discerning."
+  "ugly"                   => "It runs in the family."
   else                     => none
 }
 
 // These answer what a letter is about, once there's nothing rude left in it.
 pub table fond_remark(word: Str) -> Literal? {
-  "cake"    => "I am sorry about the cake. It was, for what it's worth, magnificent."
-  "sunday"  => "Sunday it is. I'll bring the eggs."
-  "trumpet" => "Nobody has ever said that about my trumpet."
-  "tonight" => "Leave your window open tonight. I know a slow one."
-  "scarf"   => "I only took the scarf because it smells of home."
-  "home"    => "I'll be on the first train."
-  "job"     => "You are the only one here who waters the fern."
-  "monday"  => "On Monday you shall have the desk by the window."
-  "poems"   => "I have forty more poems, and you shall hear them all."
-  "marry"   => "You will? You WILL! I have just told the whole street."
-  "spoon"   => "I have cleared my whole afternoon for that spoon."
-  "humming" => "I only hum when I can smell the oven."
-  "zest"    => "Some of the zest was knuckle, but I'm glad that you noticed."
-  "firemen" => "One of the firemen has come back with his own plate."
-  else      => none
+  "cake"     => "I am sorry about the cake. It was, for what it's worth, magnificent."
+  "sunday"   => "Sunday it is. I'll bring the eggs."
+  "trumpet"  => "Nobody has ever said that about my trumpet."
+  "tonight"  => "Leave your window open tonight. I know a slow one."
+  "scarf"    => "I only took the scarf because it smells of home."
+  "home"     => "I'll be on the first train."
+  "job"      => "You are the only one here who waters the fern."
+  "monday"   => "On Monday you shall have the desk by the window."
+  "poems"    => "I have forty more poems, and you shall hear them all."
+  "marry"    => "You will? You WILL! I have just told the whole street."
+  "spoon"    => "I have cleared my whole afternoon for that spoon."
+  "humming"  => "I only hum when I can smell the oven."
+  "zest"     => "Some of the zest was knuckle, but I'm glad that you noticed."
+  "firemen"  => "One of the firemen has come back with his own plate."
+  "budgie"   => "So it is your budgie who keeps coming in a bar early."
+  "broom"    => "Your broom kept better time than my last drummer."
+  "comb"     => "I have never heard a comb played with such feeling."
+  "pigeons"  => "Forty pigeons, and only three left at the interval."
+  "bunk"     => "I still say that the top bunk was mine."
+  "goose"    => "Nobody else calls me goose. I have tried asking them to."
+  "stitch"   => "The lumpy stitch in the middle is where you made me laugh."
+  "crutches" => "With these crutches I can reach the biscuits at last."
+  else       => none
 }
 
 // These answer the word that settles a choice. Each names that word, and not the other.

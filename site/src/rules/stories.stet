@@ -2,6 +2,8 @@
 // well without its rude words and either of its pair. It has a subject of its own in remarks.stet,
 // and no word whose remark or retort there belongs to another story.
 import ./stories/cake
+import ./stories/trumpet
+import ./stories/scarf
 import ./story { Story }
 
-pub const all: List<Story> = [cake.quarrel]
+pub const all: List<Story> = [cake.quarrel, trumpet.quarrel, scarf.quarrel]

@@ -97,10 +97,7 @@ test "each word of a third note has an ending of its own, which is about that wo
           else panic("the story should end")
         ending = story.ending(fate)
         titles.add(ending.title)
-        expect not ending.text.contains(other)
-
-        // Three are told without the word itself.
-        expect ending.text.contains(word) or word is "shopfront" | "diary" | "limerick"
+        expect ending.text.contains(word) and not ending.text.contains(other)
       }
     }
   }

@@ -52,7 +52,7 @@ pub const quarrel = Story {
         },
         Ending {
           title: "Jo & Sam's",
-          text: "They open the kitchen window and hang out a sign. The queue goes round the "
+          text: "The shopfront is the kitchen window, with a sign. The queue goes round the "
             + "canal, and is mostly firemen. Nothing has been sold yet, as Sam does the tasting.",
         },
       ],
