@@ -51,6 +51,20 @@ pub table retort(stem: Str) -> Literal? {
   "spiteful"               => "I shall get you back for that."
   "snob"                   => "One prefers to say discerning."
   "ugly"                   => "It runs in the family."
+  "arrogant"               => "I have reviewed my conduct, and found it excellent."
+  "monster"                => "That is Senior Monster, since the spring."
+  "boring"                 => "I have forty slides that show otherwise."
+  "pathetic"               => "It is in line with the rest of the industry."
+  "dull"                   => "Excitement is not in this year's budget."
+  "rubbish"                => "That goes in the gray bin, as I said in my memo."
+  "useless"                => "It has met all of its targets."
+  "foolish"                => "And the only rhyme that you have left me is ghoulish."
+  "terrible"               => "It cost me all that I had, and a bus fare."
+  "hopeless"               => "On the contrary. Hope is all that I do."
+  "appalling"              => "It looked better by moonlight."
+  "worm"                   => "I have written an ode to the worm, and now you shall not hear it."
+  "clumsy"                 => "I dropped this twice while reading it."
+  "fool"                   => "Yes, but I had thought that I was yours."
   else                     => none
 }
 
@@ -78,6 +92,14 @@ pub table fond_remark(word: Str) -> Literal? {
   "goose"    => "Nobody else calls me goose. I have tried asking them to."
   "stitch"   => "The lumpy stitch in the middle is where you made me laugh."
   "crutches" => "With these crutches I can reach the biscuits at last."
+  "stapler"  => "It was my own stapler. I don't lend it to the directors."
+  "mop"      => "The mop speaks highly of you, too."
+  "deputy"   => "I have wanted a deputy since the last one went out for milk."
+  "sea"      => "I held your note to my ear, and I could hear the sea."
+  "curtain"  => "The curtain hangs a little oddly now, but it was worth it."
+  "willow"   => "I am coming out. The willow has been dripping down my neck."
+  "organist" => "I did wonder why the organist had brought a pillow."
+  "basket"   => "I have been practicing in the laundry basket, with one eye open."
   else       => none
 }
 

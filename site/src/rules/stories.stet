@@ -4,6 +4,14 @@
 import ./stories/cake
 import ./stories/trumpet
 import ./stories/scarf
+import ./stories/job
+import ./stories/question
 import ./story { Story }
 
-pub const all: List<Story> = [cake.quarrel, trumpet.quarrel, scarf.quarrel]
+pub const all: List<Story> = [
+  cake.quarrel,
+  trumpet.quarrel,
+  scarf.quarrel,
+  job.quarrel,
+  question.quarrel,
+]

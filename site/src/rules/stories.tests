@@ -44,7 +44,7 @@ test "each later note has a subject of its own, and a retort for every rude word
 }
 
 test "no word of an opening note has a choice or a later note's remark" {
-  expect all.map(story => story.note(:opening)) == notes.all[..all.size]
+  expect all.map(story => story.note(:opening)) == notes.all
   expect notes.all.flat_map(note => subjects_in(note.text)).join(" ")
     == "cake sunday trumpet tonight scarf home job monday poems marry"
   for note in notes.all {
