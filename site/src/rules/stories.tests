@@ -31,6 +31,18 @@ test "each later note has five kind words, six rude ones or more, and no pair bu
   }
 }
 
+test "without its rude words and one of its pair, a note keeps its capitals and its articles" {
+  side = each(Side.first, :second)
+  for (note, choice) in later_notes() {
+    words = washed(note, [choice.word(side)]).survivors()
+    for i in 1..words.size {
+      (before, initial) = (words[i - 1], words[i][0])
+      if before[before.size - 1] is '.' | '!' | '?' { expect initial is 'A'..='Z' }
+      if before is "a" | "an" { expect (before == "an") == "aeiou".has(initial) }
+    }
+  }
+}
+
 fn subjects_in(text: Str) -> List<Text> {
   parts_in(text).filter(part => remarks.fond_remark(part) is not none)
 }

@@ -4,10 +4,7 @@ import ../story { Ending, SecondNotes, Story, ThirdNote }
 
 pub const quarrel = Story {
   opening: notes.all[1],
-  route: route_through(
-    [(:drizzle, 60.0), (:shower, 50.0), (:drizzle, 60.0), (:shower, 45.0)],
-    0.05,
-  ),
+  route: route_through([(:drizzle, 60.0), (:shower, 50.0), (:drizzle, 60.0), (:shower, 45.0)], 0.05),
   second: SecondNotes {
     warm: "Mr Pike, your atrocious scales hardly delight my budgie. Pest. I would not love a duet "
       + "recital on the roof, you pompous, clever man. Please don't say yes. Warmly, Flat 4",
@@ -20,8 +17,8 @@ pub const quarrel = Story {
   thirds: [
     ThirdNote {
       text: "Dear Mr Pike, you insufferable, gentle man, I did not enjoy our tuneless hour. Pest. "
-        + "My comb is worn out, so I have bought a lousy tuba triangle instead. Don't forgive me. "
-        + "Your fond pupil, Flat 4",
+        + "My comb is worn out, so I have bought a lousy tuba triangle instead. Do not forgive "
+        + "me. Your fond pupil, Flat 4",
       choice: :instrument,
       hour: :afternoon,
       endings: [
