@@ -4,7 +4,10 @@ import ../story { Ending, SecondNotes, Story, ThirdNote }
 
 pub const quarrel = Story {
   opening: notes.all[1],
-  route: route_through([(:drizzle, 60.0), (:shower, 50.0), (:drizzle, 60.0), (:shower, 45.0)], 0.05),
+  route: route_through(
+    [(:drizzle, 60.0), (:shower, 50.0), (:drizzle, 60.0), (:shower, 45.0)],
+    0.05,
+  ),
   second: SecondNotes {
     warm: "Mr Pike, your atrocious scales hardly delight my budgie. Pest. I would not love a duet "
       + "recital on the roof, you pompous, clever man. Please don't say yes. Warmly, Flat 4",
