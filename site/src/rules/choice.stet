@@ -1,5 +1,6 @@
 // A choice is two plain words, of which the writer can only mean one. What comes of it depends on
 // the words that arrive, and not on the note that held them.
+import json { Json }
 import ./mood { mood_after }
 import ./tone { parts_of }
 
@@ -23,6 +24,7 @@ pub table Choice | first: Str  | second: Str {
 }
 
 pub type Side = first | second
+pub Side is Json
 
 pub fn Choice.word(self, side: Side) -> Str {
   if side == :first { @first } else { @second }

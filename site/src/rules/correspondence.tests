@@ -9,7 +9,7 @@ pub fn sent_as(story: Story, chapter: Chapter, flying: Flying) -> Sent {
   note = story.note(chapter)
   (first, second) = (note.choice?.first else "", note.choice?.second else "")
   letter = match flying {
-    :dry => note.flight(0).letter
+    :dry => note.letter()
     :keep_both => washed(note)
     :keep_neither => washed(note, [first, second])
     :keep(:first) => washed(note, [second])

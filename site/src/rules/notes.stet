@@ -16,10 +16,11 @@ pub data Note {
   choice: Choice? = none,
 }
 
-pub fn Note.flight(self, seed: Int) -> Flight {
-  letter = Letter.write(@text) else panic("a note has to fit on the sheet")
-  Flight(letter, @route, seed)
+pub fn Note.letter(self) -> Letter {
+  Letter.write(@text) else panic("a note has to fit on the sheet")
 }
+
+pub fn Note.flight(self, seed: Int) -> Flight { Flight(@letter(), @route, seed) }
 
 pub fn Note.next(self) -> Note? { all.get((try all.find(self)) + 1) }
 

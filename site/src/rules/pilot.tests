@@ -30,7 +30,7 @@ pub fn flown(note: Note, seed: Int, pilot: fn(Flight) -> Tilt) -> Letter {
 
 // The note with its rude words and the `unwanted` ones washed out by hand, and no other mark.
 pub fn washed(note: Note, unwanted: [Str] = []) -> Letter {
-  var letter = note.flight(0).letter
+  var letter = note.letter()
   while next_target(letter, unwanted) is some(word) { letter.catch_drop(word.area.center()) }
   letter
 }

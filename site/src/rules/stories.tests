@@ -21,7 +21,7 @@ fn parts_in(text: Str) -> List<Text> { words_of(text).flat_map(word => parts_of(
 
 test "each later note has five kind words, six rude ones or more, and no pair but its own" {
   for (note, choice) in later_notes() {
-    words = note.flight(0).letter.original
+    words = note.letter().original
     expect count_of(:kind, words) == 5 and count_of(:rude, words) >= 6
 
     // With no punctuation of their own, either can go and leave the sentence whole.

@@ -1,4 +1,5 @@
 // A quarrel in three flights, and where each of its letters leads.
+import json { Json }
 import ./choice { Choice, Doubt, Side }
 import ./mood { mood_after }
 import ./notes { Hour, Note }
@@ -6,6 +7,7 @@ import ./weather { Route }
 
 // A story's five notes. A third is known by the word that settled the second.
 pub type Chapter = opening | warm | sore | third(Side)
+pub Chapter is Json
 
 // How many letters come before this one.
 pub fn Chapter.position(self) -> Size {
@@ -18,6 +20,10 @@ pub fn Chapter.position(self) -> Size {
 
 // An ending is known by the words that settled the second and third letters.
 pub data Fate { earlier: Side, later: Side }
+pub Fate is Json
+
+pub const fates: List<Fate> =
+  Side.all.flat_map(earlier => Side.all.map(later => Fate { earlier, later }))
 
 pub data Ending { title: Text, text: Text }
 

@@ -1,0 +1,84 @@
+// The letters and the endings, in the form in which they're saved. A save may have been damaged, so
+// its letters are only believed once they've been played out again.
+import json { Json }
+import ./correspondence { Correspondence, Sent }
+import ./sheet { Spot }
+import ./story { Chapter, Fate, Story }
+
+// The words follow from the marks, and are saved to show whether they still do.
+data SavedLetter is Json { chapter: Chapter, marks: List<(Int, Int)>, words: List<Text> }
+
+fn SavedLetter.of(sent: Sent) -> SavedLetter {
+  SavedLetter {
+    chapter: sent.chapter,
+    marks: sent.letter.marks.map(mark => (mark.x, mark.y)),
+    words: sent.letter.survivors(),
+  }
+}
+
+fn SavedLetter.restore(self, story: Story) -> Sent? {
+  claim if result is some(sent) {
+    sent.chapter == @chapter
+      and sent.letter.survivors() == @words
+      and sent.letter.marks == @marks.map(((x, y)) => Spot { x, y })
+  }
+
+  var letter = story.note(@chapter).letter()
+  for (x, y) in @marks {
+    spot = Spot { x, y }
+    if not (0 <= y <= sheet.height and spot.faces_the_sky()) { return none }
+    letter.catch_drop(spot)
+  }
+
+  if letter.survivors() == @words { Sent { chapter: @chapter, letter } } else { none }
+}
+
+// The keys are the stories' titles.
+pub type Archive { stories: Map<Text, List<SavedLetter>> = Map() }
+pub Archive is Json
+
+pub fn Archive.new() -> Archive { Archive {} }
+
+// A story's letters, as far as the first that's damaged or doesn't follow.
+pub fn Archive.open(self, story: Story) -> Correspondence {
+  var kept = Correspondence(story)
+  for i, saved in @stories.get(story.title()) else [] {
+    sent = saved.restore(story) else break
+    if sent.chapter.position() != i or not kept.keep(sent) { break }
+  }
+
+  kept
+}
+
+// Returns false if the letter doesn't follow from those that are here.
+pub fn Archive.keep(edit self, story: Story, sent: Sent) -> Bool {
+  claim result or identical(self, old self)
+  claim every title, letters in old @stories {
+    title == story.title() or @stories.get(title) == letters
+  }
+
+  var kept = @open(story)
+  if not kept.keep(sent) { return false }
+  @stories[story.title()] = kept.letters.map(it => SavedLetter.of(it))
+  true
+}
+
+// The endings that have been found, each with its story's title.
+pub type Endings { found: Set<(Text, Fate)> = Set() }
+  // None is ever lost.
+  claim every method {
+    every ending in old @found { @found.has(ending) }
+  }
+
+pub Endings is Json
+
+pub fn Endings.new() -> Endings { Endings {} }
+
+pub fn Endings.has(self, story: Story, fate: Fate) -> Bool { @found.has((story.title(), fate)) }
+
+pub fn Endings.add(edit self, story: Story, fate: Fate) {
+  claim @has(story, fate)
+  claim every ending in @found { ending == (story.title(), fate) or (old @found).has(ending) }
+
+  @found.add((story.title(), fate))
+}
