@@ -4,6 +4,7 @@ import ./controls
 import ./easel
 import ./game
 import ./luck { Chance, Luck }
+import ./rules/archive { SavedLetter }
 import ./rules/flight { Flight }
 import ./rules/letter { Letter }
 import ./sound
@@ -17,8 +18,10 @@ import ./voice { BrowserVoice, Voice }
 
 with Luck = Chance {}, Voice = BrowserVoice {}
 
-// Nothing on the page wets the letter but a drop of the route's own, in the ring.
-claim never uses Letter.catch_drop except [Flight.meet_next_drop]
+// Nothing on the page wets the letter but a drop of the route's own, in the ring. A kept letter is
+// given back its saved marks, and no others. It can't be flown, since a flight's marks are exactly
+// its own landings.
+claim never uses Letter.catch_drop except [Flight.meet_next_drop, SavedLetter.restore]
 
 view Page() {
   <main

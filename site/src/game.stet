@@ -1,16 +1,30 @@
 // The state of the game, and the only code that changes it.
 import ./luck { Luck }
 import ./progress
+import ./rules/correspondence { Sent }
 import ./rules/flight { Tilt }
 import ./rules/mood { Mood }
 import ./rules/notes { Note }
 import ./rules/reply { Delivery, deliver }
+import ./rules/stories
+import ./rules/story { Chapter, Sequel, Story }
 
 pub type Phase = ready | flying | paused | arrived(Delivery)
 
+pub data Place { story: Story, chapter: Chapter }
+
 pub var phase = Phase.ready
-pub var note: Note = notes.all[0]
-pub var flight = notes.all[0].flight(0)
+
+// Where the note comes in its story. It's none for a note of one's own.
+pub var place: Place? = waiting_place(stories.all[0])
+pub var note: Note = waiting_place(stories.all[0]).note()
+pub var flight = @note.flight(0)
+
+// What the letter at the window leads to. It's none if the letter wasn't kept.
+pub var sequel: Sequel? = none
+
+// The note is the one that its place says.
+tested claim if @place is some(place) { @note == place.note() }
 
 // How many of the delivered words have been read out. One more than all of them is the pause before
 // the reply.
@@ -44,9 +58,20 @@ const longest_frame = 0.25
 const time_to_unfold = 600ms
 const time_for_a_word = 240ms
 
-pub fn choose(chosen: Note) {
+fn Place.note(self) -> Note { @story.note(@chapter) }
+
+fn waiting_place(story: Story) -> Place {
+  Place { story, chapter: progress.letters_of(story).next_chapter() }
+}
+
+pub fn choose_story(story: Story) { choose_place(waiting_place(story)) }
+pub fn choose_place(take chosen: Place) { choose(chosen.note(), chosen) }
+pub fn choose_own(take own: Note) { choose(own, none) }
+
+fn choose(take chosen: Note, take its_place: Place?) {
+  @place = its_place
   @note = chosen
-  @flight = chosen.flight(0)
+  @flight = @note.flight(0)
   @phase = :ready
 }
 
@@ -110,7 +135,14 @@ task fly {
 
 fn arrive() {
   delivery = deliver(@flight.letter)
-  if notes.all.has(@note) { progress.record(@note, delivery.reply.mood.hearts) }
+  @sequel = none
+  if @place is some(Place { story, chapter }) {
+    if chapter == :opening { progress.record(story, delivery.reply.mood.hearts) }
+    if progress.keep(story, Sent { chapter, letter: @flight.letter }) {
+      @sequel = story.sequel(chapter, delivery.words)
+    }
+  }
+
   @words_read = 0
   @phase = :arrived(delivery)
 }

@@ -42,3 +42,16 @@ pub fn fly(tab: BrowserTab, edit twin: Flight, move: Move) {
   expect water(tab)
     == [Wing.left, :right].map(wing => twin.letter.water_on(wing).with_noun("drop", "drops"))
 }
+
+// Each move of the pointer is slow in Chromium, so this finds how long to hold just one, for the
+// word at this position to have so many drops.
+pub fn held_until_wet(twin: Flight, aim: Move, position: Int, drops: Int) -> Move {
+  var ahead = copy twin, frames = 0
+  while ahead.letter.words[position].drops < drops {
+    expect not ahead.has_arrived()
+    follow(edit ahead, Move { ..aim, frames: 1 })
+    frames += 1
+  }
+
+  Move { ..aim, frames }
+}

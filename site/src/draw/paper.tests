@@ -3,7 +3,7 @@ import test_tabs { BrowserTab, wait }
 import ../luck { Luck }
 import ../player { flat_color, open_game }
 import ../rules/flight { Flight, Tilt }
-import ../twin { KnownRain, Move, fly, follow, throw_note }
+import ../twin { KnownRain, Move, fly, held_until_wet, throw_note }
 
 with test_tabs, Luck = KnownRain { number: 3 }
 
@@ -67,16 +67,7 @@ fn wet_the_start(tab: BrowserTab, edit twin: Flight, position: Int, drops: Int) 
   area = twin.letter.words[position].area
   drift = Tilt { roll: twin.sag() }.exposed_spot().x - sheet.middle
   aim = Move { x: area.left + 30 - drift, y: area.center().y, frames: 1 }
-
-  // Each move of the pointer is slow in Chromium, so this finds how long to hold just one.
-  var ahead = copy twin, frames = 0
-  while ahead.letter.words[position].drops < drops {
-    expect not ahead.has_arrived()
-    follow(edit ahead, aim)
-    frames += 1
-  }
-
-  fly(tab, edit twin, Move { ..aim, frames })
+  fly(tab, edit twin, held_until_wet(twin, aim, position, drops))
 }
 
 // How much darker than the paper each point is, along a row through the last part of a word.

@@ -6,7 +6,8 @@ import ./sheet { Spot }
 import ./story { Chapter, Fate, Story }
 
 // The words follow from the marks, and are saved to show whether they still do.
-data SavedLetter is Json { chapter: Chapter, marks: List<(Int, Int)>, words: List<Text> }
+pub type SavedLetter { chapter: Chapter, marks: List<(Int, Int)>, words: List<Text> }
+pub SavedLetter is Json
 
 fn SavedLetter.of(sent: Sent) -> SavedLetter {
   SavedLetter {

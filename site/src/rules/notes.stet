@@ -22,8 +22,6 @@ pub fn Note.letter(self) -> Letter {
 
 pub fn Note.flight(self, seed: Int) -> Flight { Flight(@letter(), @route, seed) }
 
-pub fn Note.next(self) -> Note? { all.get((try all.find(self)) + 1) }
-
 // The plane flies this far before the first shower, between two showers, and after the last.
 const first_dry_stretch = 30.0
 const dry_stretch = 22.0

@@ -15,3 +15,5 @@ pub const all: List<Story> = [
   job.quarrel,
   question.quarrel,
 ]
+
+pub fn after(story: Story) -> Story? { all.get((try all.find(story)) + 1) }

@@ -1,7 +1,8 @@
 // What happens at the far window: the letter is read out, and then it's answered.
 import icons { Icon }
-import ../game
+import ../game { Place }
 import ../rules/reply { Delivery, Reply }
+import ../rules/stories
 import ../rules/tone { tone_of }
 
 pub view Arrival(delivery: Delivery) {
@@ -28,7 +29,6 @@ const time_to_notice = 1s
 
 view Answer(reply: Reply) {
   var can_leave = false
-  live should_move_on = reply.mood.hearts >= 2 and game.note.next() is not none
 
   task allow_leaving {
     await sleep(time_to_notice)
@@ -53,27 +53,59 @@ view Answer(reply: Reply) {
       <Hearts count={reply.mood.hearts}/>
       <b>{reply.mood.verdict}</b>
     </p>
-    <footer role="group" aria-label="What next" aria-describedby="reply">
-      if game.note.next() is some(next) {
-        <button
-          class.primary={@should_move_on}
-          disabled={not @can_leave}
-          autofocus={@can_leave and @should_move_on}
-          on.click={game.choose(next)}
-        >
-          "Next note"
-        </button>
-      }
-      <button
-        class.primary={not @should_move_on}
-        disabled={not @can_leave}
-        autofocus={@can_leave and not @should_move_on}
-        on.click={game.start()}
-      >
-        "Try again"
-      </button>
-    </footer>
+    <NextSteps hearts={reply.mood.hearts} can_leave={@can_leave}/>
   </section>
+}
+
+table Step   | label: Str {
+  write_back | "Write back"
+  next_story | "Next story"
+  try_again  | "Try again"
+}
+
+view NextSteps(hearts: Int, can_leave: Bool) {
+  live next_story = if game.place is some(place) { stories.after(place.story) } else { none }
+  live suggested: Step = match game.sequel {
+    some(:note(_)) if hearts >= 2 => :write_back
+    some(:ending(_)) if @next_story is not none => :next_story
+    else => :try_again
+  }
+
+  <footer role="group" aria-label="What next" aria-describedby="reply">
+    if game.place is some(place) and game.sequel is some(:note(chapter)) {
+      <StepButton
+        step={:write_back}
+        suggested={@suggested}
+        is_ready={can_leave}
+        on.click={game.choose_place(Place { ..place, chapter })}
+      />
+    }
+    if @next_story is some(story) {
+      <StepButton
+        step={:next_story}
+        suggested={@suggested}
+        is_ready={can_leave}
+        on.click={game.choose_story(story)}
+      />
+    }
+    <StepButton
+      step={:try_again}
+      suggested={@suggested}
+      is_ready={can_leave}
+      on.click={game.start()}
+    />
+  </footer>
+}
+
+view StepButton(step: Step, suggested: Step, is_ready: Bool, ...button) {
+  <button
+    class.primary={step == suggested}
+    disabled={not is_ready}
+    autofocus={is_ready and step == suggested}
+    ...
+  >
+    {step.label}
+  </button>
 }
 
 pub view Hearts(count: Int) {

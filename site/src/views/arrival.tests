@@ -127,7 +127,7 @@ test "on an upright phone, the reply leaves the reading on the screen" {
   wait_to_arrive(tab)
   wait(12s)
   expect tab.is_enabled("Try again")
-  for target in [css(".reading"), css(".answer"), "Next note", "Try again"] {
+  for target in [css(".reading"), css(".answer"), "Next story", "Try again"] {
     expect is_inside(tab, target, screen_of(390, 664))
   }
 }

@@ -24,7 +24,7 @@ fn open() {
 fn fold_it() {
   :ready(note) = @draft else return
   @is_open = false
-  game.choose(note)
+  game.choose_own(note)
 }
 
 pub view Composer() {

@@ -1,21 +1,21 @@
-// A button for each note, with the most hearts that it has won.
+// A button for each story, with the most hearts that its opening note has won.
 import ../game
 import ../progress
-import ../rules/notes
+import ../rules/stories
 import ./arrival { Hearts }
 
 pub view NotePicker() {
-  <nav aria-label="Notes">
-    for number, note in notes.all key number {
+  <nav aria-label="Stories">
+    for number, story in stories.all key number {
       <button
         class="ghost"
-        aria-label="{note.title}, {progress.best_for(note)} of 3 hearts"
-        aria-pressed={note == game.note}
-        on.click={game.choose(note)}
+        aria-label="{story.title()}, {progress.best_for(story)} of 3 hearts"
+        aria-pressed={story == game.place?.story}
+        on.click={game.choose_story(story)}
       >
-        <span class="title">{note.title}</span>
+        <span class="title">{story.title()}</span>
         <span class="numeral">"{number + 1}"</span>
-        <Hearts count={progress.best_for(note)}/>
+        <Hearts count={progress.best_for(story)}/>
       </button>
     }
   </nav>

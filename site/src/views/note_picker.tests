@@ -7,7 +7,7 @@ fn hearts_won(tab: BrowserTab) -> List<Int> {
   List.filled_by(5, i => tab.count(css("nav button:nth-of-type({i + 1}) .won")))
 }
 
-test "hearts are kept after a reload, and the next note follows" {
+test "hearts are kept after a reload, and the next story follows" {
   set_time_limit(120s)
   tab = open_game()
   expect hearts_won(tab) == [0, 0, 0, 0, 0]
@@ -16,13 +16,13 @@ test "hearts are kept after a reload, and the next note follows" {
   wait_to_arrive(tab)
   tab.click("Skip to the reply")
   wait(1s)
-  tab.click("Next note")
+  tab.click("Next story")
   expect tab.has_text(css(".notice"), "Mr Pike's window") and tallies(tab) == ["6 of 6", "5 of 5"]
   tab.reload()
   expect hearts_won(tab) == [3, 0, 0, 0, 0]
 }
 
-test "a worse flight doesn't take hearts away, and the last note has no next" {
+test "a worse flight doesn't take hearts away, and the last story has no next" {
   set_time_limit(120s)
   tab = open_game()
   tab.store(:local, "progress", `{"best": {"The question": 2}}`)
@@ -31,7 +31,7 @@ test "a worse flight doesn't take hearts away, and the last note has no next" {
   point_at_sheet(tab, 380, 10)
   wait_to_arrive(tab)
   tab.click("Skip to the reply")
-  expect tab.is_visible("Furious") and not tab.is_visible("Next note")
+  expect tab.is_visible("Furious") and not tab.is_visible("Next story")
   expect hearts_won(tab) == [0, 0, 0, 0, 2]
 }
 
