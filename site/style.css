@@ -13,6 +13,7 @@
   --ink: #26305c;
   --rude: #ff9088;
   --kind: #ffd95e;
+  --pair: #dcb0ff;
 }
 
 html, body { background: var(--night); }
@@ -66,6 +67,7 @@ canvas { display: block; width: 100%; }
 .cards footer small { color: var(--mist); font-size: 0.875rem; }
 .notice .rude { color: var(--rude); text-decoration: underline wavy 1px; text-underline-offset: 3px; }
 .notice .kind { color: var(--kind); }
+.notice .pair { padding-inline: 0.2em; border: 1px solid; color: var(--pair); }
 .for-touch { display: none; }
 
 @media (pointer: coarse) {

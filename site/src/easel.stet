@@ -24,13 +24,13 @@ fn find_pens() -> Pens? {
 
 pub fn keep_drawing() {
   pens = find_pens() else return
-  var inked = game.flight.letter
-  paper.paint(pens.ink, inked)
+  var inked = (game.flight.letter, game.note.choice)
+  paper.paint(pens.ink, inked.0, inked.1)
   loop {
     // The letter changes far less often than the picture around it.
-    if inked != game.flight.letter {
-      inked = game.flight.letter
-      paper.paint(pens.ink, inked)
+    if inked.0 != game.flight.letter or inked.1 != game.note.choice {
+      inked = (game.flight.letter, game.note.choice)
+      paper.paint(pens.ink, inked.0, inked.1)
     }
 
     paper.lay(pens.surface, pens.ink)

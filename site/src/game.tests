@@ -13,12 +13,12 @@ with test_tabs, Luck = KnownRain { number: 3 }
 test "three hearts lead to the warm note, and lemon to its third" {
   set_time_limit(240s)
   tab = open_game()
-  _ = fly_and_wash(tab, cake(:opening), [])
+  fly_and_wash(tab, cake(:opening), [])
   expect hearts(tab) == "3 of 3 hearts" and tab.is_focused("Write back")
   expect buttons(tab) == ["Write back", "Next story", "Try again"]
   tab.click("Write back")
 
-  _ = fly_and_wash(tab, cake(:warm), ["ginger"])
+  fly_and_wash(tab, cake(:warm), ["ginger"])
   (words, lines) = (read_out(tab), reply(tab))
   expect hearts(tab) == "3 of 3 hearts"
   expect lines.has("Lemon! I shall stand by the oven and not touch anything.")
@@ -41,7 +41,7 @@ test "a plane that's left alone leads to the sore note, and lemon to the same th
   fly_unsteered(tab)
   expect hearts(tab) == "0 of 3 hearts"
   tab.click("Write back")
-  _ = fly_and_wash(tab, cake(:sore), ["ginger"])
+  fly_and_wash(tab, cake(:sore), ["ginger"])
   expect hearts(tab) == "3 of 3 hearts"
   tab.click("Write back")
   expect is_showing(tab, cake(:third(:first)))
@@ -54,7 +54,7 @@ test "ginger leads to the other third note" {
   set_time_limit(120s)
   tab = open_game()
   begin_with(tab, [(:opening, :keep_both)])
-  _ = fly_and_wash(tab, cake(:warm), ["lemon"])
+  fly_and_wash(tab, cake(:warm), ["lemon"])
   tab.click("Write back")
   expect is_showing(tab, cake(:third(:second)))
 }

@@ -37,18 +37,22 @@ pub fn wait_for_the_reply(tab: BrowserTab) {
   wait(1s)
 }
 
-// Steers a flight that has just begun, to wash out the `unwanted` words and every rude one but
-// those that are `spared`. It returns the flight's twin, once the reply's buttons are ready.
-pub fn wash(tab: BrowserTab, note: Note, unwanted: [Str], spared: [Str] = []) -> Flight {
-  var twin = note.flight(Luck.seed())
-  for position, word in note.letter().words {
-    is_wanted = tone.tone_of(word.text) != :rude and not unwanted.has(word.text)
-    if is_wanted or spared.has(word.text) { continue }
+pub fn rude_words(note: Note) -> List<Text> {
+  note.letter().original.filter(word => tone.tone_of(word) == :rude)
+}
+
+// Holds each of these words in the rain until it's gone.
+pub fn wash(tab: BrowserTab, edit twin: Flight, words: [Text]) {
+  for position, word in copy twin.letter.words {
+    if not words.has(word.text) { continue }
     drift = Tilt { roll: twin.sag() }.exposed_spot().x - sheet.middle
     aim = Move { x: word.area.center().x - drift, y: word.area.center().y, frames: 1 }
     fly(tab, edit twin, held_until_wet(twin, aim, position, 5))
   }
+}
 
+pub fn shelter_to_the_window(tab: BrowserTab, edit twin: Flight) {
+  shelter = Move { x: 380, y: 5, frames: 1 }
   var ahead = copy twin, frames = 0
   while not ahead.has_arrived() {
     follow(edit ahead, shelter)
@@ -57,15 +61,21 @@ pub fn wash(tab: BrowserTab, note: Note, unwanted: [Str], spared: [Str] = []) ->
 
   fly(tab, edit twin, Move { ..shelter, frames })
   wait_for_the_reply(tab)
-  twin
 }
 
-const shelter = Move { x: 380, y: 5, frames: 1 }
-
-pub fn fly_and_wash(tab: BrowserTab, note: Note, unwanted: [Str], spared: [Str] = []) -> Flight {
+// Starts the flight of the note that's showing, and returns its twin.
+pub fn throw(tab: BrowserTab, note: Note) -> Flight {
   expect is_showing(tab, note)
   tab.click("Fly it")
-  wash(tab, note, unwanted, spared: spared)
+  note.flight(Luck.seed())
+}
+
+// Washes out the rude words and the `unwanted` ones, and waits for the reply's buttons.
+pub fn fly_and_wash(tab: BrowserTab, note: Note, unwanted: [Text]) -> ignorable Flight {
+  var twin = throw(tab, note)
+  wash(tab, edit twin, rude_words(note) + unwanted)
+  shelter_to_the_window(tab, edit twin)
+  twin
 }
 
 pub fn fly_unsteered(tab: BrowserTab) {

@@ -3,11 +3,12 @@
 import browser
 import unicode
 import vectors { vec2 }
+import ../rules/choice { Choice }
 import ../rules/handwriting { Print }
+import ../rules/ink { Ink, ink_of }
 import ../rules/layout
 import ../rules/letter { Letter, Word, drops_to_wash }
 import ../rules/sheet { Area, Spot }
-import ../rules/tone { Tone, tone_of }
 import ./pen { Pen, Pixel, circle, line, scatter }
 
 const pixels_per_unit = 1.75
@@ -41,27 +42,28 @@ pub fn lay_part(pen: Pen, paper: Pen, part: Area) {
   pen.draw_image(paper.canvas, from.x, from.y, span.x, span.y, corner.x, corner.y, size.x, size.y)
 }
 
-pub fn paint(paper: Pen, letter: Letter) {
+pub fn paint(paper: Pen, letter: Letter, choice: Choice?) {
   paper.fill_style = paper_color
   paper.fill_rect(0, 0, sheet.width, sheet.height)
-  paint_marks(paper, letter)
-  for word in letter.words { paint_word(paper, word) }
+  paint_marks(paper, letter, choice)
+  for word in letter.words { paint_word(paper, word, ink_of(word.text, choice)) }
 }
 
-table ink(tone: Tone) -> Literal {
+table color_of(ink: Ink) -> Literal {
   :rude  => "190 32 42"
   :kind  => "10 104 78"
   :plain => "38 48 92"
+  :pair  => "122 36 178"
 }
 
 // A drop that lands on a word takes up some of its ink, for as long as there's any left.
-fn paint_marks(paper: Pen, letter: Letter) {
+fn paint_marks(paper: Pen, letter: Letter, choice: Choice?) {
   var ink_left = List.filled(letter.words.size, drops_to_wash)
   for number, mark in letter.marks {
     var color = "84 128 170"
     if letter.words.find_where(word => word.is_splashed_from(mark)) is some(i) and ink_left[i] > 0 {
       ink_left[i] -= 1
-      color = ink(tone_of(letter.words[i].text))
+      color = color_of(ink_of(letter.words[i].text, choice))
     }
 
     paint_mark(paper, mark, color, number)
@@ -77,10 +79,9 @@ fn paint_mark(paper: Pen, mark: Spot, color: Str, number: Int) {
   paper.stroke()
 }
 
-fn paint_word(paper: Pen, word: Word) {
-  tone = tone_of(word.text)
+fn paint_word(paper: Pen, word: Word, ink: Ink) {
   wetness = F64(word.drops) / F64(drops_to_wash)
-  if word.is_legible() { emphasize(paper, word.area, tone) }
+  if word.is_legible() { emphasize(paper, word.area, ink) }
 
   paper.save()
   paper.translate(word.area.left, word.area.top + layout.baseline)
@@ -89,19 +90,19 @@ fn paint_word(paper: Pen, word: Word) {
   paper.font = "20px sans-serif"
   lettering = Lettering { strokes: strokes_of(word.text), prints: handwriting.prints_in(word.text) }
   if word.is_legible() {
-    bleed(paper, lettering, ink(tone), wetness)
-    lettering.write(paper, "rgb({ink(tone)} / {1.0 - 0.65 * wetness})", 1.55 + 0.6 * wetness)
+    bleed(paper, lettering, color_of(ink), wetness)
+    lettering.write(paper, "rgb({color_of(ink)} / {1.0 - 0.65 * wetness})", 1.55 + 0.6 * wetness)
   } else {
-    smear(paper, lettering, ink(tone))
+    smear(paper, lettering, color_of(ink))
   }
 
   paper.restore()
 }
 
-// Color isn't the only sign of a word's tone: a kind word is highlighted, and a rude one is
-// scribbled under.
-fn emphasize(paper: Pen, area: Area, tone: Tone) {
-  match tone {
+// Color isn't the only sign of a word's ink: a kind word is highlighted, a rude one is scribbled
+// under, and each of a pair is boxed.
+fn emphasize(paper: Pen, area: Area, ink: Ink) {
+  match ink {
     :kind => {
       paper.line_width = 26
       paper.stroke_style = "rgb(255 214 74 / 0.42)"
@@ -115,8 +116,18 @@ fn emphasize(paper: Pen, area: Area, tone: Tone) {
       }
 
       paper.line_width = 1.8
-      paper.stroke_style = "rgb({ink(tone)} / 0.75)"
+      paper.stroke_style = "rgb({color_of(ink)} / 0.75)"
       paper.stroke()
+    }
+    :pair => {
+      paper.line_width = 2.4
+      paper.stroke_style = "rgb({color_of(ink)} / 0.85)"
+      paper.stroke_rect(
+        area.left - 4,
+        area.top - 4,
+        area.right - area.left + 8,
+        area.bottom - area.top + 9,
+      )
     }
     :plain => {}
   }

@@ -3,6 +3,7 @@ import test_tabs { BrowserTab, wait }
 import ../luck { Luck }
 import ../player { flat_color, open_game }
 import ../rules/flight { Flight, Tilt }
+import ../storyteller { begin_with, cake }
 import ../twin { KnownRain, Move, fly, held_until_wet, throw_note }
 
 with test_tabs, Luck = KnownRain { number: 3 }
@@ -25,6 +26,31 @@ test "denials, swearing and words with endings are in the ink of their tone" {
   })
 
   expect hues == ["red", "red", "red", "green", "blue"]
+}
+
+// Whether there's a violet line just outside each of a word's four sides.
+fn is_boxed(tab: BrowserTab, area: Area) -> Bool {
+  Spot { x, y } = area.center()
+  [(area.left - 4, y), (area.right + 4, y), (x, area.top - 4), (x, area.bottom + 5)].all(
+    ((a, b)) => {
+      color = flat_color(tab, a, b)
+      color.b > color.r and color.r > color.g + 30
+    }
+  )
+}
+
+test "a note's pair is boxed in violet, but not in a note of one's own" {
+  set_time_limit(120s)
+  tab = open_sharply()
+  begin_with(tab, [(:opening, :keep_both)])
+  words = cake(:warm).letter().words
+  wait(250ms)
+  expect words.filter(word => is_boxed(tab, word.area)).map(word => word.text)
+    == ["lemon", "ginger"]
+
+  _ = throw_note(tab, cake(:warm).text)
+  wait(250ms)
+  expect not words.any(word => is_boxed(tab, word.area))
 }
 
 // Where there's ink along a row that's this far below a word's baseline, from the word's middle.

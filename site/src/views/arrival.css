@@ -23,6 +23,7 @@ blockquote { margin: 0; padding: 0; border: 0; color: inherit; font: 1.05rem / 1
 .unread { visibility: hidden; opacity: 0; }
 .rude { color: var(--rude); text-decoration: underline wavy 1px; text-underline-offset: 3px; }
 .kind { color: var(--kind); }
+.pair { padding-inline: 0.2em; border: 1px solid; color: var(--pair); }
 
 .answer { border-radius: 3px; background: var(--paper); color: var(--ink); box-shadow: 0 8px 28px rgb(0 0 0 / 0.45); }
 .answer h2 { color: #75684c; }

@@ -1,9 +1,9 @@
 // What happens at the far window: the letter is read out, and then it's answered.
 import icons { Icon }
 import ../game { Place }
+import ../rules/ink { ink_of }
 import ../rules/reply { Delivery, Reply }
 import ../rules/stories
-import ../rules/tone { tone_of }
 
 pub view Arrival(delivery: Delivery) {
   <div id="arrival" class="arrival">
@@ -12,7 +12,9 @@ pub view Arrival(delivery: Delivery) {
       <blockquote>
         if delivery.words.is_empty() { "…" }
         for i, word in delivery.words key i {
-          <span class={tone_of(word).name} class.unread={i >= game.words_read}>{word}</span>
+          <span class={ink_of(word, game.note.choice).name} class.unread={i >= game.words_read}>
+            {word}
+          </span>
           " "
         }
       </blockquote>

@@ -1,18 +1,40 @@
 // The cards that lie over the town while the plane isn't flying.
 import icons { Icon }
 import ../game
+import ../progress
 
 pub view Briefing() {
+  live replaces_later_letters = game.place is some(place)
+    and progress.letters_of(place.story).letters.size > place.chapter.position() + 1
+
   <section class="notice" aria-label="How to play">
-    <h2>"You shouldn't have thrown that."</h2>
-    <p>
-      "Your angry note is on its way to {game.note.recipient}'s window, but there's rain ahead. It "
-      "falls in the blue ring, on whichever part of the plane you dip. Wash out the "
-      <span class="rude">"rude words"</span>
-      " and keep the "
-      <span class="kind">"kind ones"</span>
-      " dry."
-    </p>
+    if game.note.choice is some(choice) {
+      <h2>"You can only mean one."</h2>
+      <p>
+        "You've written to {game.note.recipient} again, and put both "
+        <span class="pair">{choice.first}</span>
+        " and "
+        <span class="pair">{choice.second}</span>
+        ". Wash out one of them, and the other decides what happens next. It only counts if all the "
+        <span class="rude">"rude words"</span>
+        " go, and some "
+        <span class="kind">"kind ones"</span>
+        " stay."
+      </p>
+    } else {
+      <h2>"You shouldn't have thrown that."</h2>
+      <p>
+        "Your angry note is on its way to {game.note.recipient}'s window, but there's rain ahead. It "
+        "falls in the blue ring, on whichever part of the plane you dip. Wash out the "
+        <span class="rude">"rude words"</span>
+        " and keep the "
+        <span class="kind">"kind ones"</span>
+        " dry."
+      </p>
+    }
+    if @replaces_later_letters {
+      <p class="muted">"When this one arrives, the letters that came after it will go."</p>
+    }
     <footer>
       <button class="primary" autofocus on.click={game.start()}>
         <Icon name={icons.send}/>
