@@ -4,6 +4,7 @@ import ../game { Place }
 import ../rules/ink { ink_of }
 import ../rules/reply { Delivery, Reply }
 import ../rules/stories
+import ./aside { Aside }
 
 pub view Arrival(delivery: Delivery) {
   <div id="arrival" class="arrival">
@@ -38,10 +39,11 @@ view Answer(reply: Reply) {
   }
 
   // This runs again as a button takes the focus, since the browser may scroll to that alone. The
-  // reply goes first, so that it's the one in view if there's no room for both.
+  // reply goes after the aside and before the whole, so that it's in view if there's no room for more.
   task bring_into_view {
     restart on @can_leave
 
+    if aside.has_aside { Window.scroll_into_view("aside") }
     Window.scroll_into_view("answer")
     Window.scroll_into_view("arrival")
   }
@@ -55,8 +57,13 @@ view Answer(reply: Reply) {
       <Hearts count={reply.mood.hearts}/>
       <b>{reply.mood.verdict}</b>
     </p>
-    <NextSteps hearts={reply.mood.hearts} can_leave={@can_leave}/>
+    if not aside.has_aside { <NextSteps hearts={reply.mood.hearts} can_leave={@can_leave}/> }
   </section>
+
+  // The buttons come last, so that nobody leaves without passing the ending.
+  if aside.has_aside {
+    <Aside><NextSteps hearts={reply.mood.hearts} can_leave={@can_leave}/></Aside>
+  }
 }
 
 table Step   | label: Str {
@@ -73,7 +80,7 @@ view NextSteps(hearts: Int, can_leave: Bool) {
     else => :try_again
   }
 
-  <footer role="group" aria-label="What next" aria-describedby="reply">
+  <footer role="group" aria-label="What next" aria-describedby={if aside.has_aside { "reply aside-text" } else { "reply" }}>
     if game.place is some(place) and game.sequel is some(:note(chapter)) {
       <StepButton
         step={:write_back}
