@@ -75,6 +75,11 @@ canvas { display: block; width: 100%; }
   .for-mouse { display: none; }
 }
 
+/* The header's buttons give up their words before it would take a second row. */
+@media (max-width: 880px) {
+  .game > header .wide-only { display: none; }
+}
+
 /* In a tall window they're stacked, and the town takes whatever height the flat copy leaves. */
 @media (orientation: portrait) {
   .game {

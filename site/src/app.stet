@@ -13,6 +13,7 @@ import ./views/cards
 import ./views/composer { Composer }
 import ./views/desk { Desk }
 import ./views/forecast { Forecast }
+import ./views/letters { Letters }
 import ./views/note_picker { NotePicker }
 import ./voice { BrowserVoice, Voice }
 
@@ -34,6 +35,7 @@ view Page() {
     <header>
       <h1>"A Letter in the Rain"</h1>
       <NotePicker/>
+      <Letters/>
       <Composer/>
       <button
         class="icon ghost"

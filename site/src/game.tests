@@ -4,7 +4,8 @@ import ./luck { Luck }
 import ./player { open_game, point_at_sheet, read_out, reply }
 import ./rules/correspondence { Flying }
 import ./storyteller {
-  begin_with, buttons, cake, fly_and_wash, fly_unsteered, hearts, is_showing, wait_for_the_reply,
+  begin_with, buttons, cake, fly_and_wash, fly_unsteered, hearts, is_showing, kept_words,
+  wait_for_the_reply,
 }
 import ./twin { KnownRain, throw_note }
 
@@ -27,12 +28,13 @@ test "three hearts lead to the warm note, and lemon to its third" {
   expect is_showing(tab, cake(:third(:first)))
 
   // The same words get the same reply in a note of one's own, which has no story.
-  saved = tab.stored(:unsent, "letters")
+  (saved, kept) = (tab.stored(:unsent, "letters"), kept_words(tab))
   _ = throw_note(tab, words)
   point_at_sheet(tab, 380, 5)
   wait_for_the_reply(tab)
   expect read_out(tab) == words and reply(tab) == lines and buttons(tab) == ["Try again"]
   expect saved is not none and tab.stored(:unsent, "letters") == saved
+  expect kept[1..] == [words] and kept_words(tab) == kept
 }
 
 test "a plane that's left alone leads to the sore note, and lemon to the same third" {

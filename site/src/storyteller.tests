@@ -83,5 +83,13 @@ pub fn fly_unsteered(tab: BrowserTab) {
   wait_for_the_reply(tab)
 }
 
+// The delivered words of each letter in Letters, which is opened and closed again.
+pub fn kept_words(tab: BrowserTab) -> List<Text> {
+  tab.click("Letters")
+  words = tab.texts(css(".kept .words"))
+  tab.click("Close")
+  words
+}
+
 pub fn hearts(tab: BrowserTab) -> Text { tab.name_of(css(".answer .hearts")) }
 pub fn buttons(tab: BrowserTab) -> List<Text> { tab.texts(css(".cards button")) }

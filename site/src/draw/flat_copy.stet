@@ -1,9 +1,10 @@
 // The letter unfolded, with its creases and the part that's exposed to the rain.
 import browser
 import vectors { vec2 }
+import ../rules/choice { Choice }
 import ../rules/flight { Flight }
 import ../rules/fold { Panel }
-import ../rules/letter { Word, drops_to_wash }
+import ../rules/letter { Letter, Word, drops_to_wash }
 import ../rules/sheet { Area, Spot, height, middle, shoulder, width }
 import ./paper { at }
 import ./pen { Pen, circle, fit, line, polygon }
@@ -20,6 +21,14 @@ pub fn draw(pen: Pen, surface: Pen, flight: Flight) {
 
   for word in flight.exposed_words() { frame(pen, word) }
   if flight.exposure() is some(exposure) { point_off_the_edge(pen, exposure.center) }
+}
+
+// A letter that has arrived, on a canvas that has a pixel for each of the sheet's units.
+pub fn draw_kept(pen: Pen, letter: Letter, choice: Choice?) {
+  pen.line_cap = :round
+  pen.line_join = :round
+  paper.paint(pen, letter, choice)
+  for side in [-1, 1] { draw_creases(pen, side) }
 }
 
 fn draw_creases(pen: Pen, side: Int) {

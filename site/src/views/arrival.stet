@@ -39,7 +39,8 @@ view Answer(reply: Reply) {
   }
 
   // This runs again as a button takes the focus, since the browser may scroll to that alone. The
-  // reply goes after the aside and before the whole, so that it's in view if there's no room for more.
+  // reply goes after the aside and before the whole, so that it's in view if there's no room for
+  // more.
   task bring_into_view {
     restart on @can_leave
 
@@ -57,7 +58,9 @@ view Answer(reply: Reply) {
       <Hearts count={reply.mood.hearts}/>
       <b>{reply.mood.verdict}</b>
     </p>
-    if not aside.has_aside { <NextSteps hearts={reply.mood.hearts} can_leave={@can_leave}/> }
+    if not aside.has_aside {
+      <NextSteps hearts={reply.mood.hearts} can_leave={@can_leave}/>
+    }
   </section>
 
   // The buttons come last, so that nobody leaves without passing the ending.
@@ -80,7 +83,11 @@ view NextSteps(hearts: Int, can_leave: Bool) {
     else => :try_again
   }
 
-  <footer role="group" aria-label="What next" aria-describedby={if aside.has_aside { "reply aside-text" } else { "reply" }}>
+  <footer
+    role="group"
+    aria-label="What next"
+    aria-describedby={if aside.has_aside { "reply aside-text" } else { "reply" }}
+  >
     if game.place is some(place) and game.sequel is some(:note(chapter)) {
       <StepButton
         step={:write_back}

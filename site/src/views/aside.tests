@@ -1,15 +1,15 @@
 import test_tabs { BrowserTab, css }
 import ../luck { Luck }
-import ../player { open_game, reply }
+import ../player { open_game, read_out, reply }
 import ../storyteller {
-  begin_with, buttons, cake, fly_and_wash, hearts, is_showing, rude_words, shelter_to_the_window,
-  throw, wash,
+  begin_with, buttons, cake, fly_and_wash, hearts, is_showing, kept_words, rude_words,
+  shelter_to_the_window, throw, wash,
 }
 import ../twin { KnownRain }
 
 with test_tabs, Luck = KnownRain { number: 3 }
 
-pub fn aside(tab: BrowserTab) -> List<Text> { tab.texts(css(".aside :is(h3, p), .aside small")) }
+fn aside(tab: BrowserTab) -> List<Text> { tab.texts(css(".aside :is(h3, p), .aside small")) }
 
 test "a letter that settles nothing leaves the story waiting, and the page says why" {
   set_time_limit(240s)
@@ -50,6 +50,7 @@ test "a letter that settles nothing leaves the story waiting, and the page says 
   }
 
   expect buttons(tab) == ["Next story", "Try again"] and tab.is_focused("Try again")
+  expect kept_words(tab)[1..] == [read_out(tab)]
   tab.reload()
   tab.click("The cake, 0 of 3 hearts")
   expect is_showing(tab, cake(:warm))
@@ -76,5 +77,6 @@ test "a third note's words have an ending each, which is counted once" {
     wash(tab, edit twin, rude_words(third) + [unwanted])
     shelter_to_the_window(tab, edit twin)
     expect aside(tab)[0] == title and aside(tab)[2] == "The end. 2 of 4 endings found."
+    expect kept_words(tab)[2..] == [read_out(tab)]
   }
 }

@@ -36,7 +36,7 @@ pub view Briefing() {
       <p class="muted">"When this one arrives, the letters that came after it will go."</p>
     }
     <footer>
-      <button class="primary" autofocus on.click={game.start()}>
+      <button id="fly-it" class="primary" autofocus on.click={game.start()}>
         <Icon name={icons.send}/>
         "Fly it"
       </button>

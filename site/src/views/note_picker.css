@@ -4,7 +4,7 @@ button[aria-pressed="true"] { background: var(--panel); color: var(--paper); box
 button :global(svg) { width: 11px; height: 11px; }
 .numeral { display: none; }
 
-@media (max-width: 1000px) {
+@media (max-width: 1080px) {
   .title { display: none; }
   .numeral { display: inline; }
 }
