@@ -1,0 +1,111 @@
+// What's kept when tabs disagree, a save is damaged or the browser won't store one.
+import test_tabs { BrowserTab, css }
+import ./luck { Luck }
+import ./player { open_game, read_out, reply }
+import ./rules/correspondence { Flying }
+import ./rules/story { Chapter }
+import ./storyteller {
+  begin_with, buttons, cake, fly_and_wash, fly_unsteered, is_showing, kept_words, rude_words,
+  shelter_to_the_window, throw, wash,
+}
+import ./twin { KnownRain }
+
+with test_tabs, Luck = KnownRain { number: 3 }
+
+const up_to_the_third: List<(Chapter, Flying)> = [(:opening, :keep_both), (:warm, :keep(:first))]
+
+fn cake_endings(tab: BrowserTab) -> Text {
+  tab.click("Letters")
+  found = tab.texts(css(".found"))[0]
+  tab.click("Close")
+  found
+}
+
+test "old hearts still show, and a letter that another tab has overtaken isn't kept" {
+  set_time_limit(240s)
+  tab = open_game()
+  tab.store(:local, "progress", `{"best": {"The cake": 3}}`)
+  tab.reload()
+  tab.click("The cake, 3 of 3 hearts")
+  expect kept_words(tab).is_empty()
+  fly_and_wash(tab, cake(:opening), [])
+  tab.click("Write back")
+  var twin = throw(tab, cake(:warm))
+  wash(tab, edit twin, ["greedy,"])
+  tab.click("Pause")
+
+  other = open_game()
+  other.click("Letters")
+  other.click("Fly again: First letter to Sam")
+  fly_unsteered(other)
+  others_words = read_out(other)
+  other.close()
+
+  tab.click("Fly on")
+  wash(tab, edit twin, rude_words(cake(:warm))[1..] + ["ginger"])
+  shelter_to_the_window(tab, edit twin)
+  expect reply(tab).has("Lemon! I shall stand by the oven and not touch anything.")
+  expect tab.is_visible("This letter wasn't kept") and buttons(tab) == ["Next story", "Try again"]
+  expect kept_words(tab) == [others_words]
+}
+
+test "a third letter finds no ending if the story has changed, even unheard by its tab" {
+  set_time_limit(120s)
+  tab = open_game()
+  begin_with(tab, [(:opening, :keep_both), (:warm, :keep(:second))])
+  changed = tab.stored(:unsent, "letters")
+  begin_with(tab, up_to_the_third)
+  tab.store(:unsent, "letters", changed, is_heard: false)
+  fly_and_wash(tab, cake(:third(:first)), ["vicar"])
+  expect tab.is_visible("This letter wasn't kept") and tab.count(css(".ending")) == 0
+  expect cake_endings(tab) == "0 of 4 endings" and tab.stored(:unsent, "letters") == changed
+}
+
+test "a damaged save doesn't stop play, and damaged letters lose no ending" {
+  set_time_limit(120s)
+  tab = open_game()
+  begin_with(tab, up_to_the_third)
+  fly_and_wash(tab, cake(:third(:first)), ["vicar"])
+  intact = tab.stored(:unsent, "letters") else panic("the letters should be saved")
+  for damaged in [
+    Text(intact.first_bytes(intact.size / 2)),
+    "null",
+    intact.replace("opening", "fourth"),
+    intact.replace("[[", "[[380,-9223372036854775808],["),
+  ] {
+    tab.store(:unsent, "letters", damaged)
+    tab.reload()
+    expect kept_words(tab).is_empty() and cake_endings(tab) == "1 of 4 endings"
+  }
+
+  tab.store(:unsent, "letters", "\{")
+  tab.store(:unsent, "endings", "\{")
+  tab.reload()
+  fly_unsteered(tab)
+  tab.reload()
+  expect kept_words(tab).size == 1 and is_showing(tab, cake(:sore))
+}
+
+test "an ending that only the letters have is saved before they're replaced" {
+  set_time_limit(120s)
+  tab = open_game()
+  begin_with(tab, up_to_the_third + [(:third(:first), :keep(:first))])
+  expect tab.stored(:unsent, "endings") is none
+  fly_unsteered(tab)
+  tab.reload()
+  expect kept_words(tab).size == 1 and cake_endings(tab) == "1 of 4 endings"
+}
+
+test "a whole story can be played in a browser that won't store it" {
+  set_time_limit(240s)
+  tab = open_game()
+  tab.resize(320, 568)
+  tab.set_storage_full(true)
+  fly_unsteered(tab)
+  tab.click("Write back")
+  fly_and_wash(tab, cake(:sore), ["lemon"])
+  tab.click("Write back")
+  fly_and_wash(tab, cake(:third(:second)), ["padlock"])
+  expect tab.is_visible("Jo & Sam's") and tab.stored(:unsent, "letters") is none
+  expect kept_words(tab).size == 3 and cake_endings(tab) == "1 of 4 endings"
+}
