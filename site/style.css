@@ -60,6 +60,7 @@ canvas { display: block; width: 100%; }
   background: rgb(21 26 43 / 0.86);
   font-size: 1rem;
   line-height: 1.45;
+  scroll-margin-block: 8px;
 }
 
 .notice h2 { font: 1.5rem var(--font-heading); color: var(--paper); }

@@ -1,5 +1,8 @@
-import test_tabs { css, wait }
-import ./player { open_on_a_phone, tallies, water }
+import test_tabs { BrowserTab, becomes_true, css, wait }
+import ./luck { Luck }
+import ./player { is_inside, open_game, open_on_a_phone, screen_of, tallies, water }
+import ./storyteller { begin_with, cake, fly_and_wash, hearts, is_showing }
+import ./twin { KnownRain }
 
 with test_tabs
 
@@ -41,4 +44,75 @@ test "drags across the sky add up, wherever they start and however they end" {
   wait(5s)
   expect not tab.name_of(css("#flat-copy")).contains("friend")
   expect tallies(tab) == ["4 of 4", "4 of 5"] and water(tab)[1] == "0 drops"
+}
+
+// A held key moves the ring 272 of the sheet's units in a second.
+fn move_ring(tab: BrowserTab, units: Int, back: Str, forward: Str) {
+  key = if units < 0 { back } else { forward }
+  tab.key_down(key)
+  wait(50ms * (units.abs() * 20 + 136).floor_div(272))
+  tab.key_up(key)
+}
+
+fn tab_to(tab: BrowserTab, target: Str, key: Str) {
+  for _ in 0..12 {
+    if not tab.is_focused(target) { tab.press(key) }
+  }
+
+  expect tab.is_focused(target)
+}
+
+test "the keyboard alone can look at Letters, win the cake note and write back" {
+  set_time_limit(240s)
+  tab = open_game()
+  tab.resize(320, 568)
+  tab_to(tab, "Letters", "shift+tab")
+  tab.press("enter")
+  expect tab.count(css("p", text: "0 of 4 endings")) == 5
+  tab.press("escape")
+  tab_to(tab, "Fly it", "tab")
+  tab.set_frame_rate(20)
+  tab.press("enter")
+  wait(250ms)
+  for i, (right, down) in [(85, -112), (-175, 56), (142, 56), (38, 56)] {
+    move_ring(tab, right, "left", "right")
+    move_ring(tab, down, "up", "down")
+    expect becomes_true(10s, () => tallies(tab)[0] == "{3 - i} of 4")
+  }
+
+  move_ring(tab, 300, "up", "down")
+  tab.set_frame_rate(4)
+  expect becomes_true(60s, () => tab.is_focused("Write back"))
+  expect hearts(tab) == "3 of 3 hearts"
+  tab.press("enter")
+  expect is_showing(tab, cake(:warm)) and tab.is_focused("Fly it")
+}
+
+test "the keyboard alone can write back after a cold reply" {
+  set_time_limit(120s)
+  tab = open_game()
+  tab.press("enter")
+  expect becomes_true(60s, () => tab.is_focused("Try again"))
+  tab_to(tab, "Write back", "shift+tab")
+  tab.press("enter")
+  expect is_showing(tab, cake(:sore)) and tab.is_focused("Fly it")
+}
+
+fn fits_a_small_phone(tab: BrowserTab, target: Str) -> Bool {
+  not tab.overflows_horizontally(css("html")) and is_inside(tab, target, screen_of(320, 568))
+}
+
+test "a new note's card, its reply and an ending each fit a small phone"
+    with Luck = KnownRain { number: 3 } {
+  set_time_limit(240s)
+  tab = open_on_a_phone(320, 568)
+  tab.set_reduced_motion(true)
+  begin_with(tab, [(:opening, :keep_both)])
+  expect fits_a_small_phone(tab, css(".notice"))
+  fly_and_wash(tab, cake(:warm), ["lemon"])
+  expect fits_a_small_phone(tab, css(".answer"))
+  tab.tap("Write back")
+  expect fits_a_small_phone(tab, css(".notice"))
+  fly_and_wash(tab, cake(:third(:second)), ["padlock"])
+  expect fits_a_small_phone(tab, css(".answer")) and fits_a_small_phone(tab, css(".ending"))
 }

@@ -7,7 +7,13 @@ pub view Briefing() {
   live replaces_later_letters = game.place is some(place)
     and progress.letters_of(place.story).letters.size > place.chapter.position() + 1
 
-  <section class="notice" aria-label="How to play">
+  // A long reply may have left the page scrolled. The button goes last, in case the card won't fit.
+  task bring_into_view {
+    Window.scroll_into_view("briefing")
+    Window.scroll_into_view("fly-it")
+  }
+
+  <section id="briefing" class="notice" aria-label="How to play">
     if game.note.choice is some(choice) {
       <h2>"You can only mean one."</h2>
       <p>
