@@ -24,7 +24,10 @@ fn SavedLetter.restore(self, story: Story) -> Sent? {
       and sent.letter.marks == @marks.map(((x, y)) => Spot { x, y })
   }
 
-  var letter = story.note(@chapter).letter()
+  // A route has the same number of drops whatever the seed, and none leaves two marks.
+  note = story.note(@chapter)
+  if @marks.size > note.route.drops(0).size { return none }
+  var letter = note.letter()
   for (x, y) in @marks {
     spot = Spot { x, y }
     if not (0 <= y <= sheet.height and spot.faces_the_sky()) { return none }

@@ -1,4 +1,5 @@
 import ./correspondence { Flying, sent_as }
+import ./flight { Tilt }
 import ./pilot { careful_stick, flown }
 import ./stories
 import ./story { fates }
@@ -41,11 +42,24 @@ test "a letter that was really flown reads back mark for mark" {
   expect reloaded(archive).open(story).letters == [Sent { chapter: :opening, letter }]
 }
 
-type Damage = mark(Int, Int) | no_marks | word | chapter | missing | repeated
+test "a letter that caught every drop reads back" {
+  story = stories.all[each(0..5)]
+  var archive = Archive()
+  for chapter in [Chapter.opening, :sore] {
+    note = story.note(chapter)
+    letter = flown(note, 7, _ => Tilt {})
+    expect letter.marks.size == note.flight(7).drops.size
+    expect archive.keep(story, Sent { chapter, letter })
+    expect reloaded(archive).open(story).letters.last() == Sent { chapter, letter }
+  }
+}
+
+type Damage = mark(Int, Int) | flood | no_marks | word | chapter | missing | repeated
 
 fn spoil(edit letters: List<SavedLetter>, place: Int, damage: Damage) {
   match damage {
     :mark(x, y) => letters[place].marks.push((x, y))
+    :flood => letters[place].marks.grow_by(1000, (380, 50))
     :no_marks => letters[place].marks.clear()
     :word => letters[place].words.push("oaf")
     :chapter => letters[place].chapter = :sore
@@ -60,7 +74,7 @@ test "a damaged letter goes with those after it, and spares the rest" {
   (most, least) = (Int.max_value(), Int.min_value())
   for damage in [
     Damage.mark(5, 5), :mark(380, least), :mark(380, most), :mark(least, 400), :mark(most, 400),
-    :no_marks, :word, :chapter, :missing, :repeated,
+    :flood, :no_marks, :word, :chapter, :missing, :repeated,
   ] {
     for place in 0..3 {
       var archive = copy whole
