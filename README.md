@@ -28,7 +28,7 @@ words still earn a heart if the kind ones outnumber them. The plane always arriv
 is.
 
 When the reply comes, the page scrolls to show all of it and all of the reading. If the screen is
-too short for both, it shows the reply.
+too short for both, it shows the reply, and as much of any ending as will fit below it.
 
 ## Stories
 
@@ -45,7 +45,8 @@ word picks one of two endings. Until a choice is settled the story waits, and th
 
 ## Letters
 
-"Letters" pauses any flight, and shows each story's letters so far and the endings that you've found.
+"Letters" pauses any flight, and shows each story's letters so far and the endings that you've
+found.
 
 - A letter is kept in your browser once it arrives, settled or not. A note of your own never is.
 - Any kept letter can be flown again. The new one replaces it on arrival, and the letters after it
@@ -53,8 +54,11 @@ word picks one of two endings. Until a choice is settled the story waits, and th
 - A letter that no longer follows from those kept, as when another tab has changed the story, is
   answered. It isn't kept, and finds no ending.
 - Choosing a story opens the note that it's waiting on, or its opening note if it's finished. The
-  hearts on its button are its opening note's best.
-- A damaged save, or a browser that won't store one, never stops play.
+  hearts on its button are its opening note's best. The page begins by choosing The cake.
+- A damaged save, or a browser that won't store one, never stops play. A damaged letter goes with
+  those after it, and if the save can't be read at all, every letter does. The endings and the
+  hearts are saved apart from them. If nothing can be stored, the page says so, and your letters
+  last until it's closed or reloaded.
 
 ## A note of your own
 
@@ -62,6 +66,8 @@ word picks one of two endings. Until a choice is settled the story waits, and th
   you take some of it back.
 - The name is limited to 20 characters, of which an emoji may take two or more.
 - The note goes when its tab is closed, so that an angry one isn't left behind.
+- It has no choice, so nothing in it is boxed. But the recipient answers a word such as "lemon" just
+  as in a story.
 - Words run from left to right, even in Hebrew or Arabic. Other alphabets are printed in a font.
 - Words are divided only at spaces, tabs and line breaks. So a sentence in Chinese is one word, and
   one of over 15 characters won't fit.
@@ -98,7 +104,8 @@ painted once, and both pictures are cut from that painting.
   landing never moves, and every drop has landed by the far window.
 - Proved: a drop lands inside the ring, while it's raining, and wets only a word that's in the ring
   or within a splash of it. That's the ring at the instant when the drop lands, which may be between
-  two frames. The compiler checks that nothing else on the page wets the letter.
+  two frames. The compiler checks that nothing else on the page wets a letter, except to give a kept
+  one its saved marks.
 - Proved: the marks are exactly the drops that came down on the top of the plane. No two spots there
   fold to the same point, and each wing stays on its own side.
 - Checked whenever a route is made: its showers come one after another, between the two windows.
@@ -109,8 +116,9 @@ painted once, and both pictures are cut from that painting.
 **Drops blur the ink and weigh their wing down.**
 - Proved: a word is washed out exactly when five marks are within a splash of it, which is 6 of the
   sheet's 760 units. No drop wets two words.
-- Proved: the plane is pulled toward a tilt in which the wing with more drops is lower than the stick
-  alone would put it, and equal wings add no roll. Another drop never lifts the wing that it's on.
+- Proved: the plane is pulled toward a tilt in which the wing with more drops is lower than the
+  stick alone would put it, and equal wings add no roll. Another drop never lifts the wing that it's
+  on.
 - Only tested: that the plane follows that pull, and that it always arrives. So is the blur itself,
   in four alphabets. An emoji fades without blurring.
 
@@ -135,12 +143,33 @@ painted once, and both pictures are cut from that painting.
 - Only tested: getting words into that form, which other words are rude or kind, their endings, what
   the reply says, and saving the hearts. The recipient's name is in a heading, and is no part of the
   reply.
+- Proved: a choice is settled exactly when the words earn two hearts or more and have just one of
+  the pair, so never if a rude word arrives. The reply then has that word's line.
+- Only tested: that the reply asks about both words and is otherwise silent, and that the pairs are
+  plain words, which change no hearts. So is that whatever arrives of an opening note gets the reply
+  that it did before there were stories, on some 370 abridgments of each.
 
-Tests also check that a slow automatic pilot can win each note, that a plane left alone can't, that
-your own note outlasts a reload, and that a press meant for Skip can't put the reply away. On a few
-sizes of screen, they check that a long paste is kept with the dialog's buttons in view, that the
-reading and the reply are in view together, and that a wide name is neither cut off nor makes the
-page scroll sideways.
+**What's kept is always one true story.**
+- Proved: a story's letters begin with its opening note, and each of at most three has the text of
+  the note that the one before led to, by the rules under Stories. That holds whatever was saved.
+- Proved: a letter is kept exactly when it follows from those before it. They stay as they were, and
+  those after it go. One that's refused changes nothing, and none changes another story.
+- Proved: a story opens at a note that follows from its letters. Unless it's finished, that's the
+  next note or an unsettled one.
+- Proved: a letter that's read from a save has just the marks and the words that were saved, and
+  adding an ending loses none.
+- Only tested: that what's saved is what arrived, and that an undamaged letter is always read back.
+  So is the page's part: when it saves, two tabs, damage, a full browser, and what Letters shows.
+
+A kept letter's reply isn't saved, but worked out again from its words. So rewording a reply rewords
+it in Letters too, and rewording a note may make its saved letters count as damaged.
+
+Tests also check that a slow automatic pilot can usually win each opening note and settle each later
+one on either word, and that a plane left alone can do neither. They check that your own note
+outlasts a reload, and that a press meant for Skip can't put the reply away. On a few sizes of
+screen, they check that a long paste is kept with the dialog's buttons in view, that the reading and
+the reply are in view together, and that a wide name is neither cut off nor makes the page scroll
+sideways. The stories are tested by keyboard, and on a phone of 320 by 568.
 
 Nobody has listened to the sound. Tests check what the voice is told to say and when it's stopped,
 but of the browser's own speech and the other sounds, only that a flight can be played with them on.
@@ -151,13 +180,15 @@ All of it is in site/src.
 
 | | |
 |-|-|
-| rules/ | The sheet, its fold, the letter, the flight and the reply, with no vars or views |
+| rules/ | The sheet, its fold, the letter, the flight, the reply and what's kept, with no vars or views |
+| rules/stories/ | Each story's later notes and endings. The pairs are in rules/choice.stet, and what's said back is in rules/remarks.stet |
 | draw/ | The paper, the plane and the town, on 2D canvases |
 | game.stet, controls.stet | The state, and the input that changes it |
-| easel.stet, sound.stet, progress.stet | What follows the state: the pictures, the sound and the saved hearts |
+| easel.stet, sound.stet, progress.stet | What follows the state: the pictures, the sound and what's saved |
 | luck.stet, voice.stet | The ports for the rain's seed and for speech, which tests replace |
 | app.stet, views/ | The markup |
 
-It uses Stet's look, icons and dialog. It leaves out widgets/tabs for choosing a note, since tabs
-take the arrow keys that steer the plane, and widgets/shortcuts and extra/gestures, since steering
-needs held keys and a position, and not commands, panning or zooming.
+It uses Stet's look, icons and dialog. It leaves out widgets/tabs for choosing a story, since tabs
+take the arrow keys that steer the plane, and for Letters, which is read from top to bottom. It
+leaves out widgets/shortcuts and extra/gestures, since steering needs held keys and a position, and
+not commands, panning or zooming.
