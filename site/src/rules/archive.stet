@@ -2,6 +2,7 @@
 // its letters are only believed once they've been played out again.
 import json { Json }
 import ./correspondence { Correspondence, Sent }
+import ./letter { words_of }
 import ./sheet { Spot }
 import ./story { Chapter, Fate, Story }
 
@@ -45,6 +46,8 @@ pub fn Archive.new() -> Archive { Archive {} }
 
 // A story's letters, as far as the first that's damaged or doesn't follow.
 pub fn Archive.open(self, story: Story) -> Correspondence {
+  claim identical(result.story, story)
+
   var kept = Correspondence(story)
   for i, saved in @stories.get(story.title()) else [] {
     sent = saved.restore(story) else break
@@ -56,6 +59,8 @@ pub fn Archive.open(self, story: Story) -> Correspondence {
 
 // Returns false if the letter doesn't follow from those that are here.
 pub fn Archive.keep(edit self, story: Story, sent: Sent) -> Bool {
+  spec is_its_note = sent.letter.original == words_of(story.note(sent.chapter).text)
+  claim result == (is_its_note and (old self).open(story).leads_to(sent.chapter))
   claim result or identical(self, old self)
   claim every title, letters in old @stories {
     title == story.title() or @stories.get(title) == letters
