@@ -27,8 +27,8 @@ Five kind words and no rude one earn three hearts, and one to four earn two. One
 words still earn a heart if the kind ones outnumber them. The plane always arrives, however wet it
 is.
 
-When the reply comes, the page scrolls to show all of it and all of the reading. If the screen is
-too short for both, it shows the reply, and as much of any ending as will fit below it.
+When the reply comes, the page scrolls to show all of it, the reading, and any ending or word about
+the story. If the screen is too short for them all, the reply comes first and the reading last.
 
 ## Stories
 
