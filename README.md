@@ -30,6 +30,17 @@ is.
 When the reply comes, the page scrolls to show all of it, the reading, and any ending or word about
 the story. If the screen is too short for them all, the reply comes first and the reading last.
 
+## The greeting
+
+A reply's first line greets the writer, at the window and in Letters, if the words that arrive end
+with one of six names: Jo, Flat 4, Bea, Desk Nine, Desk Two or Ash. Every note in the stories is
+signed with one. It's "Dearest Jo," for three hearts, "Dear Jo," for two, and otherwise "Jo,".
+
+- **A signature that's washed out gets no greeting,** and nor does half of one, such as "Nine". The
+  reply depends only on the words that survive, so the recipient can't use a name that didn't.
+- Case and the punctuation around the name make no difference, so "love,ASH :)" is signed by Ash.
+  Only spacing may come between a name's two words, so "Flat-4" and "desk. Two" aren't names.
+
 ## Stories
 
 There are five quarrels, and each is a story of three flights with four endings. After the opening
@@ -68,6 +79,9 @@ found.
 - The note goes when its tab is closed, so that an angry one isn't left behind.
 - It has no choice, so nothing in it is boxed. But the recipient answers a word such as "lemon" just
   as in a story.
+- It's greeted only if it ends with one of the six names, since the recipient can't tell a name from
+  any other word. So "Love, Kim" gets no greeting. It's the end of what arrives that counts, so
+  "Tell Jo that I am sorry" is greeted only if the rain takes every word after "Jo".
 - Words run from left to right, even in Hebrew or Arabic. Other alphabets are printed in a font.
 - Words are divided only at spaces, tabs and line breaks. So a sentence in Chinese is one word, and
   one of over 15 characters won't fit.
