@@ -15,7 +15,7 @@ test "sound starts off, and a whole flight can be played with it on" {
   wait_to_arrive(tab)
   tab.click("Sound")
   wait(10s)
-  expect reply(tab).size == 5 and tab.attribute("Sound", "aria-pressed") == "false"
+  expect reply(tab).size == 6 and tab.attribute("Sound", "aria-pressed") == "false"
 }
 
 test "what's spoken is what arrived, and only while the sound is on and the letter is shown"

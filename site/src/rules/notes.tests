@@ -5,7 +5,7 @@ import ./flight { Tilt }
 import ./pilot { careful_stick, flown }
 import ./letter { words_of, written }
 import ./mood { kind_enough }
-import ./reply { deliver }
+import ./reply { Reply, deliver }
 import ./tone { Tone, noticed, tone_of }
 
 fn polite(note: Note) -> Text {
@@ -54,10 +54,10 @@ test "each note has just the rude and kind words that it was written with" {
   ]
 }
 
-// The lines of a reply, without its greeting and its farewell.
+// The lines of a reply to a signed note, without its greeting, its opening and its farewell.
 fn remarks_on(text: Str) -> List<Text> {
   lines = deliver(written(text)).reply.lines
-  lines[1..lines.size - 1]
+  lines[2..lines.size - 1]
 }
 
 test "each note has a reply of its own, both dry and washed clean" {
@@ -128,10 +128,19 @@ fn abridgments(note: Note) -> List<Text> {
   words_of(note.text).flat_map(word => [word, "love {word}"]) + drawn
 }
 
-// The digests were taken before there were stories.
-test "whatever arrives of an opening note gets the reply that it always has" {
-  digests = all.map(note => {
-    replies = abridgments(note).map(text => deliver(written(text)).reply)
+// The reply below its greeting, which has to be there just if the text ends with this name.
+fn reply_below_greeting(text: Str, name: Str) -> Reply {
+  reply = deliver(written(text)).reply
+  if not text.ends_with(name) { return reply }
+  expect reply.lines[0] == ["", "", "Dear ", "Dearest "][reply.mood.hearts] + "{name},"
+  Reply { ..reply, lines: reply.lines[1..] }
+}
+
+// The digests were taken before there were stories, or greetings.
+test "below any greeting, whatever arrives of an opening note gets the reply that it always has" {
+  digests = ["Jo", "Flat 4", "Bea", "Desk Nine", "Ash"].map(name => {
+    note = all.first_where(it => it.text.ends_with(name)) else panic("a note should have the name")
+    replies = abridgments(note).map(text => reply_below_greeting(text, name))
     transcript = replies.map(it => "{it.mood.verdict}: {it.lines.join(" / ")}").join("\n")
     Text(codec.hex(sha256.sha256(transcript)).first_bytes(12))
   })

@@ -5,6 +5,7 @@ import ./choice { Choice }
 import ./letter { Letter, is_abridged }
 import ./mood { Mood, mood_after }
 import ./remarks
+import ./signature { writer_of }
 import ./tone { noticed, parts_of, stem_of }
 
 pub data Reply { mood: Mood, lines: List<Text> }
@@ -37,6 +38,18 @@ fn reply_to(words: [Text]) -> Reply {
     if choice.outcome(words) is :settled(side) { result.lines.has(remarks.answer(choice, side)) }
   }
 
+  // A signed letter is greeted by name, as warmly as it's answered.
+  claim if writer_of(words) is some(writer) {
+    result.lines[0] == match result.mood.hearts {
+      3 => "Dearest {writer.signature},"
+      2 => "Dear {writer.signature},"
+      else => "{writer.signature},"
+    }
+  }
+
+  // The greeting is a line of its own, and nothing stands in for it if there's no name.
+  claim result.lines[if writer_of(words) is none { 0 } else { 1 }] == manners(result.mood).0
+
   mood = mood_after(words)
   middle = match mood {
     :furious | :hurt | :wary => complaints(words)
@@ -46,7 +59,22 @@ fn reply_to(words: [Text]) -> Reply {
 
   answers = Choice.all.filter_map(choice => answer_to(choice, words))
   (opening, closing) = manners(mood)
-  Reply { mood, lines: [Text(opening)] + middle + answers + [Text(closing)] }
+  Reply {
+    mood,
+    lines: greeting(words, mood) + [Text(opening)] + middle + answers + [Text(closing)],
+  }
+}
+
+// One line, or none if the words don't end with a name.
+fn greeting(words: [Text], mood: Mood) -> List<Text> {
+  writer = writer_of(words) else return []
+  endearment = match mood {
+    :delighted => "Dearest "
+    :touched => "Dear "
+    :furious | :hurt | :puzzled | :wary => ""
+  }
+
+  ["{endearment}{writer.signature},"]
 }
 
 table manners(mood: Mood) -> (Literal, Literal) {

@@ -1,5 +1,8 @@
 import ./journey { Token, hearts_for }
 import ./letter { words_of, written }
+import ./pilot { washed }
+import ./signature { signed_notes }
+import ./stories
 import ./tone { count_of, known_words, tone_of }
 
 fn reply_for(text: Str) -> Reply { deliver(written(text)).reply }
@@ -22,6 +25,7 @@ test "an insult that's repeated is answered once" {
 
 test "a kind letter gets an answer about its subject" {
   expect reply_for("Dear Sam, come on Sunday. Love, Jo").lines == [
+    "Dear Jo,",
     "It's a bit smudged, but I think I follow.",
     "You wrote “dear” and “love”, and I thought you were cross with me.",
     "Sunday it is. I'll bring the eggs.",
@@ -189,4 +193,41 @@ test "any word that ends in n't hurts, and is quoted whole" (first: Initial, res
   reply = reply_to(["love", first.small + tail])
   expect reply.mood == :hurt
   expect reply.lines[1] == "“{first.capital}{tail}”? I shall remember that."
+}
+
+// The hearts, and the first two lines.
+fn start_of(reply: Reply) -> (Int, Text) { (reply.mood.hearts, reply.lines[..2].join(" / ")) }
+
+test "the greeting is as warm as the reply" {
+  (cake, trumpet) = (stories.all[0].note(:opening), stories.all[1].note(:opening))
+  expect start_of(deliver(washed(cake)).reply)
+    == (3, "Dearest Jo, / Oh! I have read this three times.")
+  expect start_of(deliver(washed(trumpet, ["gifted"])).reply)
+    == (2, "Dear Flat 4, / It's a bit smudged, but I think I follow.")
+  expect start_of(delivered_without(cake.text, ["greedy,", "thieving,", "never"]).reply)
+    == (1, "Jo, / I nearly smiled at this. Nearly.")
+  expect start_of(reply_for(cake.text)) == (0, "Jo, / How dare you.")
+  expect start_of(reply_for("Oaf. Jo")) == (0, "Jo, / Well. That stung.")
+}
+
+test "each story's note is greeted by the name that it's signed with" {
+  for (note, name) in signed_notes() {
+    expect deliver(washed(note)).reply.lines[0] == "Dearest {name},"
+    expect reply_for(note.text).lines[0] == "{name},"
+  }
+}
+
+test "a signature that's washed out, or half of one, takes just the greeting with it" {
+  for (note, name) in signed_notes() {
+    signed = deliver(washed(note)).reply
+    for lost in [name] + words_of(name) {
+      unsigned = deliver(washed(note, lost.words().list())).reply
+      expect unsigned == Reply { ..signed, lines: signed.lines[1..] }
+    }
+  }
+}
+
+test "a name that the rain leaves at the end is greeted as if it had been written there" {
+  reply = delivered_without("Sorry, Jo. Love, Kim", ["Love,", "Kim"]).reply
+  expect reply == reply_for("Sorry, Jo.") and reply.lines[0] == "Dear Jo,"
 }

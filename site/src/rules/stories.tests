@@ -71,6 +71,7 @@ test "the cake's warm note is answered on the word that arrives" {
     == "Dear Sam, you sweet thing. I am glad we made up. I shall bake a lemon sponge, and you may "
       + "lick the spoon. Please wear your apron. Love, Jo"
   expect delivery.reply.lines == [
+    "Dearest Jo,",
     "Oh! I have read this three times.",
     "You wrote “dear” and “love”, and I thought you were cross with me.",
     "I have cleared my whole afternoon for that spoon.",

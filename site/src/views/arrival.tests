@@ -30,6 +30,7 @@ test "a letter that's washed clean is read out word by word, and forgiven" {
     == "Dear Sam, you ate my cake, you wonderful friend. I will forgive you. Bring "
       + "your face round on Sunday, and I shall bake you another. Love, your hungry flatmate, Jo"
   expect reply(tab) == [
+    "Dearest Jo,",
     "Oh! I have read this three times.",
     "You wrote “dear” and “love”, and I thought you were cross with me.",
     "I am sorry about the cake. It was, for what it's worth, magnificent.",
@@ -51,6 +52,7 @@ test "a letter that's kept dry arrives as it was written, and can be tried again
   tab.click("Skip to the reply")
   expect tab.texts(css(".reading .rude")) == ["greedy,", "thieving,", "never", "stupid"]
   expect reply(tab) == [
+    "Jo,",
     "How dare you.",
     "“Greedy”? It was one slice. It was a large slice, but it was one.",
     "“Stupid”? It is the only face I have.",
@@ -83,7 +85,7 @@ test "a double click on Skip leaves the reply to be read" {
   }
 
   wait(2s)
-  expect reply(tab).first() == "How dare you."
+  expect reply(tab)[..2] == ["Jo,", "How dare you."]
 }
 
 // Someone who's reaching for Skip can't stop at once, whether it goes because they've pressed it or
