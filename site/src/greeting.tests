@@ -1,13 +1,15 @@
 // The reply's greeting, at the window and in Letters.
+import json
 import test_tabs { BrowserTab, css }
 import ./luck { Luck }
 import ./player {
   is_inside, open_game, open_on_a_phone, point_at_sheet, read_out, reply, screen_of,
 }
+import ./rules/archive { Archive }
 import ./rules/stories
 import ./rules/story { Chapter }
 import ./storyteller {
-  cake, fly_and_wash, hearts, shelter_to_the_window, throw, wait_for_the_reply, wash,
+  cake, fly_and_wash, hearts, is_showing, shelter_to_the_window, throw, wait_for_the_reply, wash,
 }
 import ./twin { KnownRain, throw_note }
 
@@ -89,4 +91,33 @@ test "a note of one's own is greeted only if it ends with one of the six names" 
   expect read_out(tab) == text and hearts(tab) == "{won} of 3 hearts"
   expect reply(tab).join("\n").starts_with("{start}\n")
   expect reply(tab).all(line => not line.is_blank()) and tab.count(css("#reply p:empty")) == 0
+}
+
+// The page saved this before there were greetings, when the cake's note had been washed clean.
+const old_letters =
+  `{"stories":{"The cake":[{"chapter":"opening","marks":[[456,295],[467,324],[459,316],`
+    + `[476,330],[478,310],[491,302],[390,317],[328,351],[302,363],[308,353],[283,356],[288,363],`
+    + `[319,355],[352,384],[418,424],[449,420],[429,413],[451,414],[416,420],[432,428],[445,451],`
+    + `[461,477],[476,474],[482,477],[470,487],[504,480],[454,314],[435,106],[384,13],[404,45],`
+    + `[382,19],[400,42],[388,15]],"words":["Dear","Sam,","you","ate","my","cake,","you",`
+    + `"wonderful","friend.","I","will","forgive","you.","Bring","your","face","round","on",`
+    + `"Sunday,","and","I","shall","bake","you","another.","Love,","your","hungry","flatmate,",`
+    + `"Jo"]}]}}`
+
+test "a letter that was kept before there were greetings gets one, and loses nothing" {
+  tab = open_game()
+  tab.store(:unsent, "letters", old_letters)
+  tab.store(:local, "progress", `{"best":{"The cake":3}}`)
+  tab.reload()
+  tab.click("The cake, 3 of 3 hearts")
+  expect is_showing(tab, cake(:warm))
+  tab.click("Letters")
+  expect kept_reply(tab) == forgiveness and tab.stored(:unsent, "letters") == old_letters
+  expect tab.name_of(css(".kept canvas")) == "The sheet, with 33 marks of rain"
+
+  // The sheet that's read back is saved again as it was, mark for mark.
+  [sent] = json.decode<Archive>(old_letters).open(stories.all[0]).letters
+    else panic("there should be one letter")
+  var again = Archive()
+  expect again.keep(stories.all[0], sent) and json.encode(again) == old_letters
 }
