@@ -31,6 +31,8 @@ fn is_gap(character: Char) -> Bool {
 
 // "Banjo" doesn't end with the whole word "jo".
 fn ends_with_whole(text: Str, name: Str) -> Bool {
+  claim if result { text.contains(name) }
+
   before = text.strip_suffix(name) else return false
   (_, joined) = unicode.split_suffix_where(before, it => not is_gap(it))
   joined.is_empty()
