@@ -160,8 +160,14 @@ painted once, and both pictures are cut from that painting.
 - Proved: a choice is settled exactly when the words earn two hearts or more and have just one of
   the pair, so never if a rude word arrives. The reply then has that word's line.
 - Only tested: that the reply asks about both words and is otherwise silent, and that the pairs are
-  plain words, which change no hearts. So is that whatever arrives of an opening note gets the reply
-  that it did before there were stories, on some 370 abridgments of each.
+  plain words, which change no hearts. So is that, below any greeting, whatever arrives of an
+  opening note gets the reply that it did before there were stories, on some 370 abridgments of
+  each.
+- Proved: when a name is found, the reply's first line greets it as warmly as the hearts say, and
+  otherwise there's no such line. No name is found unless it's in the words that arrive, once
+  they're in lower case and rid of invisible characters.
+- Only tested: finding the name at the end of those words, and that the rain can't leave a story's
+  note signed by someone else. So is that a letter saved before there were greetings gets one.
 
 **What's kept is always one true story.**
 - Proved: a story's letters begin with its opening note, and each of at most three has the text of
