@@ -108,9 +108,12 @@ shows which of your words count.
 
 ## The rules that it keeps
 
-Each proof is about the calls that return, and none covers drawing, sound or the page's handlers.
-The claims share the outline of the plane's top with the code. A test checks that it's the outline
-that's drawn.
+The proofs cover the game's rules, provided that the code doesn't crash or hang. They don't cover
+drawing, sound or how the page responds to you. They take the outline of the plane's top as given,
+and a test checks that it's the outline that's drawn.
+
+Below, a **mark** is what a drop leaves on the paper. Its **splash** is how far it wets the ink,
+which is 6 units on a sheet that's 760 wide.
 
 **Each drop marks the same spot on the plane and on the flat copy.** There's one list of marks. It's
 painted once, and both pictures are cut from that painting.
@@ -128,11 +131,10 @@ painted once, and both pictures are cut from that painting.
   the plane level and banked each way, and the ring in two kinds of rain.
 
 **Drops blur the ink and weigh their wing down.**
-- Proved: a word is washed out exactly when five marks are within a splash of it, which is 6 of the
-  sheet's 760 units. No drop wets two words.
-- Proved: the plane is pulled toward a tilt in which the wing with more drops is lower than the
-  stick alone would put it, and equal wings add no roll. Another drop never lifts the wing that it's
-  on.
+- Proved: a word is washed out exactly when five or more marks are within a splash of it. No drop
+  wets two words.
+- Proved: the wing with more drops is pulled lower than your steering alone would put it, and
+  equally wet wings add no pull. Another drop never pulls its own wing up.
 - Only tested: that the plane follows that pull, and that it always arrives. So is the blur itself,
   in four alphabets. An emoji fades without blurring.
 
@@ -152,34 +154,37 @@ painted once, and both pictures are cut from that painting.
 - Proved: any two letters that leave the same words get the same reply. The recipient takes offense
   exactly when a rude word arrives, and gives no heart unless a kind one does. The hearts follow the
   scale under How to play, and having fewer rude words or more kind ones never costs one.
-- Proved: once a word is in lower case and free of punctuation, it's rude if it ends in n't, with or
-  without an s or 's after that.
-- Only tested: getting words into that form, which other words are rude or kind, their endings, what
-  the reply says, and saving the hearts. The recipient's name is in a heading, and is no part of the
-  reply.
+- Proved: a word that the recipient reads as ending in n't is rude, even with an s or 's after that.
 - Proved: a choice is settled exactly when the words earn two hearts or more and have just one of
   the pair, so never if a rude word arrives. The reply then has that word's line.
-- Only tested: that the reply asks about both words and is otherwise silent, and that the pairs are
-  plain words, which change no hearts. So is that, below any greeting, whatever arrives of an
-  opening note gets the reply that it did before there were stories, on some 370 abridgments of
-  each.
 - Proved: when a name is found, the reply's first line greets it as warmly as the hearts say, and
-  otherwise there's no such line. No name is found unless it's in the words that arrive, once
-  they're in lower case and rid of invisible characters.
-- Only tested: finding the name at the end of those words, and that the rain can't leave a story's
-  note signed by someone else. So is that a letter saved before there were greetings gets one.
+  otherwise there's no greeting. A name is only found if it's spelled somewhere in what arrives.
+- Only tested: how the recipient reads, which the proofs above take as given. That covers case,
+  punctuation, joined words and word endings, and which other words are rude or kind.
+- Only tested: that a name is found when it's the last whole word or two, and at no other time, so
+  that "Banjo" isn't Jo. So is that the rain can't leave a story's note signed by someone else.
+- Only tested: the reply's wording, when it asks which of a pair was meant, that a pair changes no
+  hearts, and saving the hearts. The recipient's name is in a heading, and is no part of the reply.
+- Only tested: that old replies still hold. Below any greeting, some 370 ways of washing each
+  opening note get the replies that they got before there were stories. A letter that was saved
+  before there were greetings gets one.
 
 **What's kept is always one true story.**
-- Proved: a story's letters begin with its opening note, and each of at most three has the text of
-  the note that the one before led to, by the rules under Stories. That holds whatever was saved.
-- Proved: a letter is kept exactly when it follows from those before it. They stay as they were, and
-  those after it go. One that's refused changes nothing, and none changes another story.
-- Proved: a story opens at a note that follows from its letters. Unless it's finished, that's the
-  next note or an unsettled one.
-- Proved: a letter that's read from a save has just the marks and the words that were saved, and
-  adding an ending loses none.
+- Proved: a story has at most three letters. The first is its opening note, and each of the others
+  is the note that the one before led to, by the rules under Stories. That holds whatever was saved.
+- Proved: a letter is accepted exactly when it follows from those before it. One that's refused
+  changes nothing, and none changes another story's letters.
+- When a letter is accepted, those before it stay as they were, and those after it go. That's proved
+  of the story before it's saved. That the save then holds those letters is only tested.
+- Proved: the note that a story is waiting on is its next note or an unsettled one, and follows from
+  its letters. A finished story goes back to its opening note.
+- Proved: a saved letter is rebuilt with just the marks and the words that were saved, or not at
+  all. Adding an ending to those found loses none of them.
+- Only tested: that each turn of a story shows the right text, such as the warm note and not the
+  sore one, or the third note and the ending that go with the word that you kept.
 - Only tested: that what's saved is what arrived, and that an undamaged letter is always read back.
-  So is the page's part: when it saves, two tabs, damage, a full browser, and what Letters shows.
+  So is the page's part: which note it opens, when it saves, two tabs, damage, a full browser, and
+  what Letters shows.
 
 A kept letter's reply isn't saved, but worked out again from its words. So rewording a reply rewords
 it in Letters too, and rewording a note may make its saved letters count as damaged.
