@@ -1,0 +1,170 @@
+// Drives the built site in a Chromium of its own, for what a page test can't do to one: touch it with
+// a wide fingertip, restore its tabs, restart its graphics or kill it.
+import { spawn } from "node:child_process";
+import { EventEmitter, once } from "node:events";
+import { mkdtempSync, readFileSync, rmSync } from "node:fs";
+import { createServer } from "node:http";
+import { tmpdir } from "node:os";
+import { extname, join } from "node:path";
+import { setTimeout as sleep } from "node:timers/promises";
+
+const types = { ".html": "text/html", ".js": "text/javascript", ".css": "text/css" };
+
+const server = createServer((request, response) => {
+  const path = request.url === "/" ? "/index.html" : request.url;
+  try {
+    const body = readFileSync(join(process.env.SITE, path));
+    response.writeHead(200, { "content-type": types[extname(path)] ?? "text/plain" }).end(body);
+  } catch {
+    response.writeHead(404).end();
+  }
+});
+await once(server.listen(0, "127.0.0.1").unref(), "listening");
+export const address = `http://127.0.0.1:${server.address().port}/`;
+
+// Waits for `look` to give something true, and returns that.
+export async function until(look) {
+  for (const deadline = Date.now() + 60_000; Date.now() < deadline; await sleep(20)) {
+    const seen = await look();
+    if (seen) return seen;
+  }
+  throw new Error(`This never came true: ${look}`);
+}
+
+// Frames come as usual, but time only passes in them during `fly`, and then a quarter second in each.
+// So a flight is quick, and goes the same way on a busy machine.
+function holdTheClock() {
+  const nextFrame = requestAnimationFrame;
+  let frame, now = 0;
+  window.framesToFly = 0;
+  window.requestAnimationFrame = (draw) => nextFrame((time) => {
+    if (time !== frame && framesToFly > 0) [now, framesToFly] = [now + 250, framesToFly - 1];
+    frame = time;
+    draw(now);
+  });
+}
+
+// A browser with a new profile, which goes when the test ends.
+export class Browser {
+  profile = mkdtempSync(join(tmpdir(), "letter-"));
+  replies = new EventEmitter();
+  calls = 0;
+
+  constructor(test) {
+    this.start();
+    test.after(async () => {
+      await this.kill();
+      rmSync(this.profile, { recursive: true, maxRetries: 10 });
+    });
+  }
+
+  start(...flags) {
+    // Chromium has no sandbox to offer root.
+    if (process.getuid() === 0) flags.push("--no-sandbox");
+    this.process = spawn(
+      process.env.CHROME_PATH ?? "chromium",
+      ["--headless", "--remote-debugging-pipe", `--user-data-dir=${this.profile}`, ...flags],
+      { stdio: ["ignore", "ignore", "ignore", "pipe", "pipe"], detached: true },
+    );
+    this.ended = once(this.process, "exit");
+    let unread = "";
+    this.process.stdio[4].setEncoding("utf8").on("error", () => {}).on("data", (text) => {
+      const messages = (unread + text).split("\0");
+      unread = messages.pop();
+      for (const message of messages.map((it) => JSON.parse(it))) this.replies.emit(message.id, message);
+    });
+  }
+
+  async send(method, params = {}, sessionId) {
+    const id = ++this.calls;
+    this.process.stdio[3].write(`${JSON.stringify({ id, method, params, sessionId })}\0`);
+    const [reply] = await once(this.replies, id, { signal: AbortSignal.timeout(60_000) });
+    if (reply.error) throw new Error(`${method}: ${reply.error.message}`);
+    return reply.result;
+  }
+
+  async kill() {
+    if (this.process.exitCode === null && !this.process.signalCode) process.kill(-this.process.pid, "SIGKILL");
+    await this.ended;
+  }
+
+  async attach(targetId) {
+    const { sessionId } = await this.send("Target.attachToTarget", { targetId, flatten: true });
+    return new Tab(this, targetId, sessionId);
+  }
+
+  async blankTab() {
+    return this.attach((await this.send("Target.createTarget", { url: "about:blank" })).targetId);
+  }
+
+  async openGame(width = 1000, height = 640, { isPhone = false } = {}) {
+    const tab = await this.blankTab();
+    await tab.send("Emulation.setDeviceMetricsOverride", { width, height, deviceScaleFactor: 1, mobile: isPhone });
+    await tab.send("Emulation.setTouchEmulationEnabled", { enabled: isPhone });
+    await tab.send("Page.enable");
+    await tab.send("Page.addScriptToEvaluateOnNewDocument", { source: `(${holdTheClock})()` });
+    await tab.send("Page.navigate", { url: address });
+    await tab.waitFor("#fly-it");
+    return tab;
+  }
+}
+
+class Tab {
+  constructor(browser, targetId, sessionId) {
+    Object.assign(this, { browser, targetId, sessionId });
+  }
+
+  send(method, params) {
+    return this.browser.send(method, params, this.sessionId);
+  }
+
+  // Calls a function in the page.
+  async run(code, ...values) {
+    const expression = `(${code})(...${JSON.stringify(values)})`;
+    const { result, exceptionDetails } =
+      await this.send("Runtime.evaluate", { expression, awaitPromise: true, returnByValue: true });
+    if (exceptionDetails) throw new Error(exceptionDetails.exception.description);
+    return result.value;
+  }
+
+  has(selector) {
+    return this.run((it) => document.querySelector(it) !== null, selector);
+  }
+
+  waitFor(selector) {
+    return until(() => this.has(selector));
+  }
+
+  text(selector) {
+    return this.run((it) => document.querySelector(it)?.textContent, selector);
+  }
+
+  box(selector) {
+    return this.run((it) => document.querySelector(it).getBoundingClientRect().toJSON(), selector);
+  }
+
+  // Presses the button that has this label or text, once there is one.
+  press(name) {
+    return until(() => this.run((name) => {
+      const button = [...document.querySelectorAll("button:enabled")]
+        .find((it) => (it.ariaLabel ?? it.textContent).startsWith(name));
+      button?.click();
+      return button !== undefined;
+    }, name));
+  }
+
+  fly(seconds) {
+    return this.run(async (seconds) => {
+      await new Promise(requestAnimationFrame);
+      framesToFly = seconds * 4;
+      while (framesToFly > 0) await new Promise(requestAnimationFrame);
+      await new Promise(requestAnimationFrame);
+    }, seconds);
+  }
+
+  async tap(x, y, fingertip = 24) {
+    const touchPoints = [{ x, y, radiusX: fingertip / 2, radiusY: fingertip / 2 }];
+    await this.send("Input.dispatchTouchEvent", { type: "touchStart", touchPoints });
+    await this.send("Input.dispatchTouchEvent", { type: "touchEnd", touchPoints: [] });
+  }
+}
