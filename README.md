@@ -21,7 +21,8 @@ the ring its way, and so does a gust. To keep the words dry, dip the nose.
 - **Mouse:** point at a word on the flat copy, or move over the town.
 - **Keys:** the arrows or WASD tilt the plane, and it stays as you leave it. P or Escape pauses.
   The letters go by their places on a QWERTY keyboard.
-- **Touch:** touch a word, or drag across the sky.
+- **Touch:** touch a word, or drag across the sky. A touch on the flat copy presses no button, however
+  near one is. On a screen as small as 568 by 320, the sheet partly covers two stories' buttons.
 
 Five kind words and no rude one earn three hearts, and one to four earn two. One or two rude
 words still earn a heart if the kind ones outnumber them. The plane always arrives, however wet it

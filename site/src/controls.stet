@@ -1,4 +1,5 @@
 // Turns keys and the pointer into moves of the stick.
+import browser
 import ./game
 import ./rules/flight { Tilt, stick_limit }
 import ./rules/sheet
@@ -14,9 +15,41 @@ pub fn press_key(event: KeyEvent) {
 }
 
 // Pointing at a word on the flat copy tilts it toward the rain.
-pub fn point_at_sheet(event: PointerEvent) {
-  scale = F64(sheet.width) / event.width
-  game.steer_to(Tilt.exposing(event.x * scale, event.y * scale))
+pub fn point_at_sheet(event: PointerEvent) { expose(event.x, event.y, event.width) }
+
+fn expose(x: F64, y: F64, shown_width: F64) {
+  scale = F64(sheet.width) / shown_width
+  game.steer_to(Tilt.exposing(x * scale, y * scale))
+}
+
+// A browser hands a touch to any button that's under part of the fingertip. This gives the flat
+// copy every touch whose middle is on it.
+pub fn claim_touches(flat_copy: Element) {
+  window.on_pointerdown(event => {
+    if is_on_the_sheet(event.client_x, event.client_y) and not is_canvas(event.target) {
+      box = flat_copy.get_bounding_client_rect()
+      expose(event.client_x - box.left, event.client_y - box.top, box.width)
+      flat_copy.set_pointer_capture(event.pointer_id)
+    }
+  })
+
+  // This stops the press. It would stop a scroll too, so it spares a touch that has gone to the
+  // right place while there's nothing to steer.
+  window.on_touchstart(
+    event => for touch in event.changed_touches {
+      is_harmless = game.phase != :flying and is_canvas(touch.target)
+      if is_on_the_sheet(touch.client_x, touch.client_y) and not is_harmless {
+        event.prevent_default()
+      }
+    },
+    passive: false,
+  )
+}
+
+fn is_canvas(target: EventTarget?) -> Bool { target?.as<HTMLCanvasElement>() is not none }
+
+fn is_on_the_sheet(x: F64, y: F64) -> Bool {
+  document.element_from_point(x, y)?.closest(".sheet") is not none
 }
 
 // A mouse sets the stick by where it is. A finger nudges it, so that it needn't hide the words.

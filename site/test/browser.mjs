@@ -162,9 +162,13 @@ class Tab {
     }, seconds);
   }
 
-  async tap(x, y, fingertip = 24) {
+  touch(type, x, y, fingertip = 24) {
     const touchPoints = [{ x, y, radiusX: fingertip / 2, radiusY: fingertip / 2 }];
-    await this.send("Input.dispatchTouchEvent", { type: "touchStart", touchPoints });
-    await this.send("Input.dispatchTouchEvent", { type: "touchEnd", touchPoints: [] });
+    return this.send("Input.dispatchTouchEvent", { type, touchPoints });
+  }
+
+  async tap(x, y, fingertip) {
+    await this.touch("touchStart", x, y, fingertip);
+    await this.touch("touchEnd", x, y, fingertip);
   }
 }

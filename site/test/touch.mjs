@@ -34,6 +34,18 @@ for (const [width, height] of sideways) {
   });
 }
 
+test("a drag that begins beside a button goes on steering", async (t) => {
+  const tab = await new Browser(t).openGame(640, 360, { isPhone: true });
+  const sheet = await tab.box("#flat-copy");
+  const scale = sheet.width / 760;
+  await tab.press("Fly it");
+  await tab.touch("touchStart", sheet.x + sheet.width / 2 - 20, sheet.y + 5);
+  await tab.touch("touchMove", sheet.x + 400 * scale, sheet.y + 200 * scale);
+  await tab.touch("touchMove", sheet.x + 465 * scale, sheet.y + 308 * scale);
+  await tab.fly(2);
+  assert.equal(await tab.text(".exposed span"), "greedy,");
+});
+
 // For each button that a fingertip could reach from the sheet, the spots on the sheet that are
 // nearest to its corners and its middle.
 function spotsNearButtons() {

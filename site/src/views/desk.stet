@@ -1,4 +1,5 @@
 // The flat copy, with the figures that go with it.
+import browser
 import icons { Icon }
 import ../controls
 import ../game
@@ -15,6 +16,7 @@ pub view Desk() {
         id="flat-copy"
         role="img"
         aria-label="The letter, unfolded. It reads: {@survivors.join(" ")}"
+        on.mount={controls.claim_touches(element)}
         on.pointerdown={controls.point_at_sheet(event)}
         on.pointermove={controls.point_at_sheet(event)}
       ></canvas>
