@@ -20,12 +20,13 @@ const server = createServer((request, response) => {
   }
 });
 await once(server.listen(0, "127.0.0.1").unref(), "listening");
-export const address = `http://127.0.0.1:${server.address().port}/`;
+const address = `http://127.0.0.1:${server.address().port}/`;
 
 // Waits for `look` to give something true, and returns that.
 export async function until(look) {
   for (const deadline = Date.now() + 60_000; Date.now() < deadline; await sleep(20)) {
-    const seen = await look();
+    // A page can't be looked at just as it's replaced.
+    const seen = await look().catch((error) => { if (!/navigated|context/.test(error.message)) throw error; });
     if (seen) return seen;
   }
   throw new Error(`This never came true: ${look}`);
@@ -88,6 +89,11 @@ export class Browser {
     await this.ended;
   }
 
+  async quit() {
+    await this.send("Browser.close");
+    await this.ended;
+  }
+
   async attach(targetId) {
     const { sessionId } = await this.send("Target.attachToTarget", { targetId, flatten: true });
     return new Tab(this, targetId, sessionId);
@@ -95,6 +101,31 @@ export class Browser {
 
   async blankTab() {
     return this.attach((await this.send("Target.createTarget", { url: "about:blank" })).targetId);
+  }
+
+  // Finds the game in a tab that the browser has brought back by itself.
+  async restoredTab() {
+    const { targetId } = await until(async () => {
+      return (await this.send("Target.getTargets")).targetInfos.find((it) => it.url === address);
+    });
+    await this.send("Target.activateTarget", { targetId });
+    return this.attach(targetId);
+  }
+
+  // Closes the tab, and presses Ctrl+Shift+T in another.
+  async closeAndReopen(tab) {
+    const other = await this.blankTab();
+    await this.send("Target.closeTarget", { targetId: tab.targetId });
+    await until(async () => (await this.send("Target.getTargets")).targetInfos.every((it) => it.url !== address));
+    const keys = { modifiers: 10, key: "T", code: "KeyT", windowsVirtualKeyCode: 84, nativeVirtualKeyCode: 84 };
+    await other.send("Input.dispatchKeyEvent", { type: "rawKeyDown", ...keys });
+    return this.restoredTab();
+  }
+
+  async quitAndRestore() {
+    await this.quit();
+    this.start("--restore-last-session");
+    return this.restoredTab();
   }
 
   async openGame(width = 1000, height = 640, { isPhone = false } = {}) {
@@ -127,6 +158,12 @@ class Tab {
     return result.value;
   }
 
+  async reload() {
+    await this.run(() => { window.isOld = true; });
+    await this.send("Page.reload");
+    await until(() => this.run(() => !window.isOld));
+  }
+
   has(selector) {
     return this.run((it) => document.querySelector(it) !== null, selector);
   }
@@ -151,6 +188,12 @@ class Tab {
       button?.click();
       return button !== undefined;
     }, name));
+  }
+
+  async type(selector, text) {
+    await this.waitFor(selector);
+    await this.run((it) => document.querySelector(it).focus(), selector);
+    await this.send("Input.insertText", { text });
   }
 
   fly(seconds) {
