@@ -10,7 +10,11 @@ import { setTimeout as sleep } from "node:timers/promises";
 
 const types = { ".html": "text/html", ".js": "text/javascript", ".css": "text/css" };
 
+// While this is set, the document arrives and the page's script doesn't.
+export const network = { isStalled: false };
+
 const server = createServer((request, response) => {
+  if (network.isStalled && extname(request.url) === ".js") return;
   const path = request.url === "/" ? "/index.html" : request.url;
   try {
     const body = readFileSync(join(process.env.SITE, path));
