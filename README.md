@@ -77,7 +77,11 @@ found.
 - The box keeps all that you type or paste. A note that won't fit on the plane can't be folded until
   you take some of it back.
 - The name is limited to 20 characters, of which an emoji may take two or more.
-- The note goes when its tab is closed, so that an angry one isn't left behind.
+- The note and its name go when their tab is closed, or the browser quits or crashes, so that an angry
+  one isn't left behind. Reopening the tab or restoring the session doesn't bring them back. They
+  also go when the browser unloads the page to save memory, as it may once you've left for another.
+- They outlast the dialog, a flight and a reload. A reload loses them only if it's cut short before
+  the page starts, if nothing can be stored, or if the browser has no `pageswap` event to warn of it.
 - It has no choice, so nothing in it is boxed. But the recipient answers a word such as "lemon" just
   as in a story.
 - It's greeted only if it ends with one of the six names, since the recipient can't tell a name from

@@ -1,20 +1,16 @@
 // The button and the dialog for writing a note of one's own.
 import icons { Icon }
-import storage
 import widgets/dialog
 import ../game
+import ../own_draft
 import ../rules/letter { words_of }
 import ../rules/mood { kind_enough }
 import ../rules/own_note { compose }
 import ../rules/tone { Tone, noticed }
 
-// A draft outlasts the dialog, so that it can be reworded after a flight, and a reload too. It goes
-// when the tab is closed, so that an angry note isn't left for the browser's next user.
-live recipient = storage.slot("recipient", Text(""), area: :tab)
-live text = storage.slot("note", Text(""), area: :tab)
 var is_open = false
 
-live draft = compose(@recipient.value, @text.value)
+live draft = compose(own_draft.recipient, own_draft.text)
 
 fn open() {
   game.pause()
@@ -41,13 +37,18 @@ pub view Composer() {
           <input
             maxlength="20"
             autocomplete="off"
-            value={@recipient.value}
-            on.input={@recipient.set(value)}
+            value={own_draft.recipient}
+            on.input={own_draft.address_to(value)}
           />
         </label>
         <label>
           "Note"
-          <textarea rows="4" value={@text.value} on.input={@text.set(value)}></textarea>
+          <textarea
+            rows="4"
+            autocomplete="off"
+            value={own_draft.text}
+            on.input={own_draft.write(value)}
+          ></textarea>
         </label>
         <dl>
           <Noticed label="Rude words" tone={:rude}/>
@@ -70,7 +71,7 @@ pub view Composer() {
 
 // The recipient only knows some words, so the writer is shown which of theirs count.
 view Noticed(label: Str, tone: Tone) {
-  live words = noticed(tone, words_of(@text.value))
+  live words = noticed(tone, words_of(own_draft.text))
 
   <dt>{label}</dt>
   <dd class={tone.name}>
