@@ -209,6 +209,22 @@ class Tab {
     }, seconds);
   }
 
+  // This takes a place on the sheet.
+  async pointAt(x, y) {
+    const sheet = await this.box("#flat-copy");
+    const scale = sheet.width / 760;
+    await this.send("Input.dispatchMouseEvent", { type: "mouseMoved", x: sheet.x + x * scale, y: sheet.y + y * scale });
+  }
+
+  // Holds the word at this place in the rain until it's gone.
+  async wash(word, x, y) {
+    await this.pointAt(x, y);
+    await until(async () => {
+      await this.fly(0.25);
+      return !(await this.has(`#flat-copy[aria-label*='${word}']`));
+    });
+  }
+
   touch(type, x, y, fingertip = 24) {
     const touchPoints = [{ x, y, radiusX: fingertip / 2, radiusY: fingertip / 2 }];
     return this.send("Input.dispatchTouchEvent", { type, touchPoints });
