@@ -49,14 +49,24 @@ function holdTheClock() {
   });
 }
 
+// Every page draws the same random numbers, and so has the same rain.
+function fixTheRain() {
+  let state = 1;
+  crypto.getRandomValues = (numbers) => {
+    const bytes = new Uint8Array(numbers.buffer, numbers.byteOffset, numbers.byteLength);
+    bytes.set(bytes.map(() => state = state * 48271 % 2147483647));
+    return numbers;
+  };
+}
+
 // A browser with a new profile, which goes when the test ends.
 export class Browser {
   profile = mkdtempSync(join(tmpdir(), "letter-"));
   replies = new EventEmitter();
   calls = 0;
 
-  constructor(test) {
-    this.start();
+  constructor(test, ...flags) {
+    this.start(...flags);
     test.after(async () => {
       await this.kill();
       rmSync(this.profile, { recursive: true, maxRetries: 10 });
@@ -83,7 +93,8 @@ export class Browser {
   async send(method, params = {}, sessionId) {
     const id = ++this.calls;
     this.process.stdio[3].write(`${JSON.stringify({ id, method, params, sessionId })}\0`);
-    const [reply] = await once(this.replies, id, { signal: AbortSignal.timeout(60_000) });
+    const [reply] = await once(this.replies, id, { signal: AbortSignal.timeout(60_000) })
+      .catch(() => [{ error: { message: "no reply" } }]);
     if (reply.error) throw new Error(`${method}: ${reply.error.message}`);
     return reply.result;
   }
@@ -137,7 +148,7 @@ export class Browser {
     await tab.send("Emulation.setDeviceMetricsOverride", { width, height, deviceScaleFactor: 1, mobile: isPhone });
     await tab.send("Emulation.setTouchEmulationEnabled", { enabled: isPhone });
     await tab.send("Page.enable");
-    await tab.send("Page.addScriptToEvaluateOnNewDocument", { source: `(${holdTheClock})()` });
+    await tab.send("Page.addScriptToEvaluateOnNewDocument", { source: `(${holdTheClock})(); (${fixTheRain})()` });
     await tab.send("Page.navigate", { url: address });
     await tab.waitFor("#fly-it");
     return tab;
@@ -223,6 +234,15 @@ class Tab {
       await this.fly(0.25);
       return !(await this.has(`#flat-copy[aria-label*='${word}']`));
     });
+  }
+
+  async flyToTheReply() {
+    await until(async () => {
+      await this.fly(1);
+      return this.has(".arrival");
+    });
+    await this.run(() => document.querySelector(".reading button")?.click());
+    await this.waitFor(".answer");
   }
 
   touch(type, x, y, fingertip = 24) {

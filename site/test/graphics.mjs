@@ -1,6 +1,5 @@
 #!/usr/bin/env node
 // When a browser's graphics restart, every canvas comes back blank, with its pen reset.
-import assert from "node:assert/strict";
 import { test } from "node:test";
 import { Browser, until } from "./browser.mjs";
 
@@ -17,17 +16,42 @@ async function restartGraphics(tab) {
   await until(() => tab.run(() => isRestored));
 }
 
-async function checkThatPicturesReturn(tab) {
-  await tab.fly(0);
-  const before = await pictures(tab);
-  await restartGraphics(tab);
-  await until(async () => (await pictures(tab)).every((picture, i) => picture === before[i]));
-}
+const steps = {
+  "waiting": async () => {},
+  "flying": async (tab) => {
+    await tab.press("Fly it");
+    await tab.pointAt(465, 308);
+    await tab.fly(2);
+  },
+  "paused": async (tab) => {
+    await tab.wash("greedy,", 465, 308);
+    await tab.press("Pause");
+  },
+  "flying on": async (tab) => {
+    await tab.press("Fly on");
+    await tab.wash("thieving,", 290, 364);
+  },
+  "at the window": (tab) => tab.flyToTheReply(),
+  "in Letters": async (tab) => {
+    await tab.press("Letters");
+    await tab.waitFor(".kept canvas");
+  },
+};
 
-test("both pictures of a paused flight come back as they were", async (t) => {
-  const tab = await new Browser(t).openGame();
-  await tab.press("Fly it");
-  await tab.wash("greedy,", 465, 308);
-  await tab.press("Pause");
-  await checkThatPicturesReturn(tab);
+// The same game is played in two browsers, and one has its graphics restarted during every step
+// and again after it.
+test("every canvas comes to show just what it would have without a restart", async (t) => {
+  const steady = await new Browser(t).openGame();
+  const shaken = await new Browser(t, "--disable-gpu-process-crash-limit").openGame();
+  for (const [name, step] of Object.entries(steps)) {
+    await t.test(name, async () => {
+      await Promise.all([step(steady), step(shaken), restartGraphics(shaken)]);
+      await steady.fly(0);
+      const expected = await pictures(steady);
+      const isTheSame = async () => (await pictures(shaken)).every((picture, i) => picture === expected[i]);
+      await until(isTheSame);
+      await restartGraphics(shaken);
+      await until(isTheSame);
+    });
+  }
 });
