@@ -22,14 +22,21 @@ fn find_pens() -> Pens? {
   }
 }
 
+// How often a canvas has come back blank, as each does when the browser's graphics restart.
+var wipes = 0
+
 pub fn keep_drawing() {
   pens = find_pens() else return
-  var inked = (game.flight.letter, game.note.choice)
+  for pen in [pens.ink, pens.surface, pens.flat, pens.sky] {
+    pen.canvas.on_contextrestored(_ => @wipes += 1)
+  }
+
+  var inked = (game.flight.letter, game.note.choice, @wipes)
   paper.paint(pens.ink, inked.0, inked.1)
   loop {
     // The letter changes far less often than the picture around it.
-    if inked.0 != game.flight.letter or inked.1 != game.note.choice {
-      inked = (game.flight.letter, game.note.choice)
+    if inked.0 != game.flight.letter or inked.1 != game.note.choice or inked.2 != @wipes {
+      inked = (game.flight.letter, game.note.choice, @wipes)
       paper.paint(pens.ink, inked.0, inked.1)
     }
 
@@ -47,7 +54,7 @@ fn next_change(pens: Pens) {
   while what_shows(pens) == drawn { _ = await Window.next_frame() }
 }
 
-data Sight { flight: Flight, mood: Mood?, sizes: [Int; 3], density: F64 }
+data Sight { flight: Flight, mood: Mood?, sizes: [Int; 3], density: F64, wipes: Int }
 
 fn what_shows(pens: Pens) -> Sight {
   Sight {
@@ -59,5 +66,6 @@ fn what_shows(pens: Pens) -> Sight {
       pens.flat.canvas.client_width,
     ],
     density: window.device_pixel_ratio,
+    wipes: @wipes,
   }
 }

@@ -32,12 +32,13 @@ fn hand_over() {
 fn take_over() {
   stored = Storage.get(:tab, handover_key)
 
-  // Earlier releases kept the draft under the last two keys, and a restored tab may still have them.
+  // Earlier releases kept the draft under the last two keys, and a restored tab may still have
+  // them.
   for key in [handover_key, "recipient", "note"] { _ = Storage.set(:tab, key, none) }
   draft = json.try_decode<Handover>(stored else return) else return
 
-  // A page is left after the one that replaces it has begun to load. So an older draft was meant for
-  // a page that never started, and its tab may have been closed since.
+  // A page is left after the one that replaces it has begun to load. So an older draft was meant
+  // for a page that never started, and its tab may have been closed since.
   if F64(Clock.now().ms() - draft.left_at) > window.performance.now().ceil() { return }
   @recipient = draft.recipient
   @text = draft.text

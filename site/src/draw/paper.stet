@@ -22,10 +22,16 @@ pub fn new() -> Pen? {
   canvas.width = F64(sheet.width) * pixels_per_unit
   canvas.height = F64(sheet.height) * pixels_per_unit
   paper = try canvas.get_context("2d")
-  paper.scale(pixels_per_unit, pixels_per_unit)
+  set_up(paper)
+  canvas.on_contextrestored(_ => set_up(paper))
+  paper
+}
+
+// A pen forgets this if the browser's graphics restart.
+fn set_up(paper: Pen) {
+  paper.set_transform(pixels_per_unit, 0, 0, pixels_per_unit, 0, 0)
   paper.line_cap = :round
   paper.line_join = :round
-  paper
 }
 
 pub fn at(spot: Spot) -> Pixel { vec2(F64(spot.x), F64(spot.y)) }

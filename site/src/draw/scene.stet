@@ -1,4 +1,5 @@
 // The view from behind the plane.
+import browser
 import vectors { vec3 }
 import ../rules/flight { Flight }
 import ../rules/mood { Mood }
@@ -22,6 +23,10 @@ pub fn draw(pen: Pen, surface: Pen, flight: Flight, hour: Hour, mood: Mood?) {
   gloom = rain.gloom_at(flight.route, flight.distance)
   camera = Camera { size, eye, light: Light.at(hour).dimmed(gloom) }
   end = flight.route.length + far_window.setback
+
+  // The pen may have been reset since the last frame.
+  pen.line_cap = :round
+  pen.line_join = :round
 
   sky.draw(pen, camera, gloom)
   rain.draw_clouds(pen, camera, flight.route)

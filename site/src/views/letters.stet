@@ -78,7 +78,7 @@ view Kept(place: Place, letter: Letter) {
       height={sheet.height}
       role="img"
       aria-label="The sheet, with {letter.marks.size.with_noun("mark", "marks")} of rain"
-      on.mount={paint(element, letter, @note.choice)}
+      on.mount={await keep_painted(element, letter, @note.choice)}
     ></canvas>
     <div>
       <h4>{@name}</h4>
@@ -99,6 +99,11 @@ view Kept(place: Place, letter: Letter) {
   </article>
 }
 
-fn paint(canvas: HTMLCanvasElement, letter: Letter, choice: Choice?) {
-  if canvas.get_context("2d") is some(pen) { flat_copy.draw_kept(pen, letter, choice) }
+// A canvas comes back blank when the browser's graphics restart.
+fn keep_painted(canvas: HTMLCanvasElement, letter: Letter, choice: Choice?) {
+  pen = canvas.get_context("2d") else return
+  loop {
+    flat_copy.draw_kept(pen, letter, choice)
+    _ = await canvas.next_contextrestored()
+  }
 }
