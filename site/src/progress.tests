@@ -1,5 +1,5 @@
-// What's kept when tabs disagree, a save is damaged or the browser won't store one.
-import test_tabs { BrowserTab, css }
+// What's kept when tabs disagree, a save is damaged, or the browser crashes or won't store one.
+import test_tabs { BrowserTab, TabStorageArea, css, wait }
 import ./luck { Luck }
 import ./player { open_game, read_out, reply }
 import ./rules/correspondence { Flying }
@@ -108,4 +108,86 @@ test "a whole story can be played in a browser that won't store it" {
   fly_and_wash(tab, cake(:third(:second)), ["padlock"])
   expect tab.is_visible("Jo & Sam's") and tab.stored(:unsent, "letters") is none
   expect kept_words(tab).size == 3 and cake_endings(tab) == "1 of 4 endings"
+}
+
+// A crash can take all but the area `:unsent`, which is put back a moment after the page opens.
+fn crash(tab: BrowserTab, meanwhile: fn()) {
+  lasting = tab.stored_keys(:unsent).map(key => (key, tab.stored(:unsent, key)))
+  for area in [TabStorageArea.local, :unsent] {
+    for key in tab.stored_keys(area) { tab.store(area, key, none, is_heard: false) }
+  }
+
+  tab.reload()
+  meanwhile()
+  for (key, text) in lasting { tab.store(:unsent, key, text) }
+  wait(250ms)
+}
+
+fn story_buttons(tab: BrowserTab) -> List<Text> {
+  List.filled_by(5, i => tab.name_of(css("nav button:nth-of-type({i + 1})")))
+}
+
+test "a crash takes no heart that an earlier release saved, or that only a letter shows" {
+  set_time_limit(120s)
+  tab = open_game()
+  tab.store(:local, "progress", `{"best": {"The job": 2}}`)
+  begin_with(tab, [(:opening, :keep_both)])
+  won: List<Text> = [
+    "The cake, 3 of 3 hearts", "The trumpet, 0 of 3 hearts", "The scarf, 0 of 3 hearts",
+    "The job, 2 of 3 hearts", "The question, 0 of 3 hearts",
+  ]
+  expect story_buttons(tab) == won
+  tab.click("Letters")
+  tab.click("Fly again: First letter to Sam")
+  fly_unsteered(tab)
+  crash(tab, () => {})
+  expect story_buttons(tab) == won
+}
+
+type Haste =
+  | idle
+  | looks_at_letters
+  | types
+  | chooses_cake
+  | chooses_job
+  | folds_own
+  | flies
+  | pauses
+
+test "letters that come back late open the waiting note, unless one has been chosen or thrown" {
+  set_time_limit(120s)
+  tab = open_game()
+  begin_with(tab, up_to_the_third)
+  for haste in Haste.all {
+    var showing = ""
+    crash(tab, () => {
+      if haste is :types | :folds_own {
+        tab.click("Write your own")
+        tab.type("To", "Al")
+        tab.type("Note", "You oaf")
+      }
+
+      if haste is :flies | :pauses { tab.click("Fly it") }
+      match haste {
+        :idle | :types | :flies => {}
+        :looks_at_letters => tab.click("Letters")
+        :chooses_cake => tab.click("The cake, 0 of 3 hearts")
+        :chooses_job => tab.click("The job, 0 of 3 hearts")
+        :folds_own => tab.click("Fold it")
+        :pauses => tab.click("Pause")
+      }
+
+      showing = tab.name_of(css("#flat-copy"))
+    })
+
+    if haste == :types { expect tab.is_focused("Note") }
+    if haste is :looks_at_letters | :types { tab.press("escape") }
+    if haste is :idle | :looks_at_letters | :types {
+      expect is_showing(tab, cake(:third(:first)))
+    } else {
+      expect tab.name_of(css("#flat-copy")) == showing
+    }
+
+    expect tab.is_visible("Fly it") == (haste is not :flies | :pauses)
+  }
 }

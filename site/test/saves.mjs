@@ -53,3 +53,31 @@ test("after a crash, the page has the hearts and opens on the warm note", async 
   await tab.reload();
   await tab.waitFor(threeHearts);
 });
+
+// Everything that the page says has been won or kept.
+async function record(tab) {
+  await tab.press("Letters");
+  await tab.waitFor("dialog");
+  const said = await tab.run(() => JSON.stringify([
+    [...document.querySelectorAll("nav button")].map((it) => it.ariaLabel),
+    document.querySelector("dialog").textContent,
+  ]));
+  await tab.press("Close");
+  return said;
+}
+
+test("a crash takes nothing, even hearts whose letter has been replaced", async (t) => {
+  const browser = new Browser(t);
+  let tab = await browser.openGame();
+
+  // Chromium writes a site's first saves after five seconds, and later ones much more slowly.
+  await tab.press("The trumpet");
+  await flyUnsteered(tab);
+  await sleep(5000);
+  await tab.press("The cake");
+  await winTheCake(tab);
+  await flyTheFirstLetterAgain(tab);
+  const before = await record(tab);
+  tab = await crashAndReopen(browser);
+  await until(async () => await record(tab) === before);
+});
