@@ -67,6 +67,9 @@ found.
   answered. It isn't kept, and finds no ending.
 - Choosing a story opens the note that it's waiting on, or its opening note if it's finished. The
   hearts on its button are its opening note's best. The page begins by choosing The cake.
+- If a letter outlasts a crash, so do the hearts and endings won by then. They come back a moment
+  after the page opens. So until you choose a note or throw one, the page keeps to the note that The
+  cake is waiting on, even if it's another tab that changes it.
 - A damaged save, or a browser that won't store one, never stops play. A damaged letter goes with
   those after it, and if the save can't be read at all, every letter does. The endings and the
   hearts are saved apart from them. If nothing can be stored, the page says so, and your letters

@@ -20,6 +20,9 @@ pub var place: Place? = waiting_place(stories.all[0])
 pub var note: Note = waiting_place(stories.all[0]).note()
 pub var flight = @note.flight(0)
 
+// Whether the player has chosen a note, or thrown the one that the page began with.
+var has_begun = false
+
 // What the letter at the window leads to. It's none if the letter wasn't kept.
 pub var sequel: Sequel? = none
 
@@ -69,6 +72,20 @@ pub fn choose_place(take chosen: Place) { choose(chosen.note(), chosen) }
 pub fn choose_own(take own: Note) { choose(own, none) }
 
 fn choose(take chosen: Note, take its_place: Place?) {
+  @has_begun = true
+  lay_out(chosen, its_place)
+}
+
+// After a crash, the letters only come back a moment after the page has opened.
+task follow_the_first_story {
+  run while not @has_begun
+  restart on waiting_place(stories.all[0])
+
+  waiting = waiting_place(stories.all[0])
+  lay_out(waiting.note(), waiting)
+}
+
+fn lay_out(take chosen: Note, take its_place: Place?) {
   @place = its_place
   @note = chosen
   @flight = @note.flight(0)
@@ -76,6 +93,7 @@ fn choose(take chosen: Note, take its_place: Place?) {
 }
 
 pub fn start() {
+  @has_begun = true
   @flight = @note.flight(Luck.seed())
   @stick = Tilt {}
   @phase = :flying
@@ -137,7 +155,6 @@ fn arrive() {
   delivery = deliver(@flight.letter)
   @sequel = none
   if @place is some(Place { story, chapter }) {
-    if chapter == :opening { progress.record(story, delivery.reply.mood.hearts) }
     if progress.keep(story, Sent { chapter, letter: @flight.letter }) {
       @sequel = story.sequel(chapter, delivery.words)
     }

@@ -3,6 +3,8 @@ import json { Json }
 import storage
 import ./rules/archive { Archive, Endings }
 import ./rules/correspondence { Correspondence, Sent }
+import ./rules/mood { mood_after }
+import ./rules/stories
 import ./rules/story { Fate, Story, fates }
 
 type Hearts = Int where 0 <= it <= 3
@@ -11,18 +13,28 @@ type Hearts = Int where 0 <= it <= 3
 data Progress { best: Map<Text, Hearts> = Map() }
 Progress is Json
 
-live saved = storage.slot("progress", Progress {})
+fn Progress.of(self, story: Story) -> Hearts { @best.get(story.title()) else 0 }
 
-// These have a slot each, so that damage to the letters can't take the endings with it. Their area
-// is the one that outlasts a browser that's killed.
+// These have a slot each, so that damage to the letters can't take the rest with it. Their area is
+// the one that outlasts a browser that's killed.
 live letters = storage.slot("letters", Archive(), area: :unsent)
+live hearts = storage.slot("hearts", Progress {}, area: :unsent)
 live endings = storage.slot("endings", Endings(), area: :unsent)
 
-pub fn best_for(story: Story) -> Int { @saved.value.best.get(story.title()) else 0 }
+// Earlier releases saved the hearts here.
+live old_hearts = storage.slot("progress", Progress {})
 
-pub fn record(story: Story, hearts: Hearts) {
-  title = story.title()
-  @saved.change(it => it.best[title] = max(hearts, it.best.get(title) else 0))
+// The hearts that the first letter earned count too, in case only it was saved.
+pub fn best_for(story: Story) -> Hearts {
+  earned = letters_of(story).letters.first().map(it => mood_after(it.letter.survivors()).hearts)
+  max(earned else 0, max(@hearts.value.of(story), @old_hearts.value.of(story)))
+}
+
+fn save_hearts() {
+  won = stories.all.map(story => (story, best_for(story)))
+  @hearts.change(
+    it => for (story, best) in won { it.best[story.title()] = max(best, it.of(story)) }
+  )
 }
 
 pub fn letters_of(story: Story) -> Correspondence { @letters.value.open(story) }
@@ -36,7 +48,9 @@ pub fn endings_of(story: Story) -> List<Fate> {
 // Returns false if the letter doesn't follow from those in the newest save.
 pub fn keep(story: Story, sent: Sent) -> Bool {
   found_before = endings_of(story)
+  save_hearts()
   if not @letters.change(it => it.keep(story, sent)) { return false }
+  save_hearts()
   found = found_before + endings_of(story)
   if found.any(fate => not @endings.value.has(story, fate)) {
     @endings.change(it => for fate in found { it.add(story, fate) })

@@ -52,7 +52,7 @@ test "a letter that settles nothing leaves the story waiting, and the page says 
   expect buttons(tab) == ["Next story", "Try again"] and tab.is_focused("Try again")
   expect kept_words(tab)[1..] == [read_out(tab)]
   tab.reload()
-  tab.click("The cake, 0 of 3 hearts")
+  tab.click("The cake, 3 of 3 hearts")
   expect is_showing(tab, cake(:warm))
 }
 

@@ -21,7 +21,7 @@ test "a note of one's own is flown and answered like the others" {
   tab.click("Skip to the reply")
   expect read_out(tab) == "Zoë, you lazy, lovely <b>thing</b>" and tab.is_visible("Zoë writes back")
   expect reply(tab)[1] == "“Lazy”? I shall remember that."
-  expect not tab.is_visible("Next story") and tab.stored(:local, "progress") is none
+  expect not tab.is_visible("Next story") and tab.stored_keys(:unsent).is_empty()
 }
 
 test "a note can't be folded until it has words that fit, and someone to go to" {

@@ -7,15 +7,16 @@ import ./arrival { Hearts }
 pub view NotePicker() {
   <nav aria-label="Stories">
     for number, story in stories.all key number {
+      best = progress.best_for(story)
       <button
         class="ghost"
-        aria-label="{story.title()}, {progress.best_for(story)} of 3 hearts"
+        aria-label="{story.title()}, {best} of 3 hearts"
         aria-pressed={story == game.place?.story}
         on.click={game.choose_story(story)}
       >
         <span class="title">{story.title()}</span>
         <span class="numeral">"{number + 1}"</span>
-        <Hearts count={progress.best_for(story)}/>
+        <Hearts count={best}/>
       </button>
     }
   </nav>
