@@ -137,9 +137,7 @@ test "a crash takes no heart that an earlier release saved, or that only a lette
     "The job, 2 of 3 hearts", "The question, 0 of 3 hearts",
   ]
   expect story_buttons(tab) == won
-  tab.click("Letters")
-  tab.click("Fly again: First letter to Sam")
-  fly_unsteered(tab)
+  fly_the_first_letter_again(tab)
   crash(tab, () => {})
   expect story_buttons(tab) == won
 }
@@ -190,4 +188,44 @@ test "letters that come back late open the waiting note, unless one has been cho
 
     expect tab.is_visible("Fly it") == (haste is not :flies | :pauses)
   }
+}
+
+fn fly_the_first_letter_again(tab: BrowserTab) {
+  tab.click("Letters")
+  tab.click("Fly again: First letter to Sam")
+  fly_unsteered(tab)
+}
+
+fn fly_the_trumpet(tab: BrowserTab) {
+  tab.click("The trumpet, 0 of 3 hearts")
+  fly_unsteered(tab)
+}
+
+test "an ending that was found in a full browser is saved once there's room" {
+  set_time_limit(240s)
+  tab = open_game()
+  begin_with(tab, up_to_the_third)
+  tab.set_storage_full(true)
+  fly_and_wash(tab, cake(:third(:first)), ["vicar"])
+  tab.click("Dismiss")
+  tab.set_storage_full(false)
+  fly_the_trumpet(tab)
+  fly_the_first_letter_again(tab)
+  tab.reload()
+  expect kept_words(tab).size == 2 and cake_endings(tab) == "1 of 4 endings"
+  expect is_showing(tab, cake(:sore))
+}
+
+test "hearts that were won in a full browser are saved once there's room" {
+  set_time_limit(240s)
+  tab = open_game()
+  tab.set_storage_full(true)
+  fly_and_wash(tab, cake(:opening), [])
+  fly_the_first_letter_again(tab)
+  tab.set_storage_full(false)
+  fly_the_trumpet(tab)
+  tab.reload()
+  expect story_buttons(tab)[0] == "The cake, 3 of 3 hearts"
+  tab.click("Letters")
+  expect tab.count(css(".kept")) == 2 and tab.count(css(".kept .won")) == 0
 }
