@@ -229,3 +229,25 @@ test "hearts that were won in a full browser are saved once there's room" {
   tab.click("Letters")
   expect tab.count(css(".kept")) == 2 and tab.count(css(".kept .won")) == 0
 }
+
+// A slot that has failed won't save over what another tab has put there since.
+test "if another tab's save keeps out what was won, the next letter's arrival says so" {
+  set_time_limit(240s)
+  (slot, others) = each(
+    ("hearts", `{"best": {"The job": 2}}`),
+    ("endings", `{"found": [["The job", {"earlier": "first", "later": "first"}]]}`),
+  )
+  warning = "This letter was saved, but your latest hearts or endings couldn't be saved."
+  tab = open_game()
+  begin_with(tab, up_to_the_third)
+  tab.set_storage_full(true)
+  fly_and_wash(tab, cake(:third(:first)), ["vicar"])
+  tab.click("Dismiss")
+  expect not tab.is_visible(warning)
+  tab.set_storage_full(false)
+  tab.store(:unsent, slot, others)
+  fly_the_trumpet(tab)
+  expect tab.is_visible(warning) and tab.stored(:unsent, slot) == others
+  tab.reload()
+  expect kept_words(tab).size == 4
+}

@@ -245,6 +245,18 @@ class Tab {
     await this.waitFor(".answer");
   }
 
+  // All that the stories' buttons and Letters say has been won or kept.
+  async winnings() {
+    await this.press("Letters");
+    await this.waitFor("dialog");
+    const said = await this.run(() => [
+      ...[...document.querySelectorAll("nav button")].map((it) => it.ariaLabel),
+      document.querySelector("dialog").textContent,
+    ].join("\n"));
+    await this.press("Close");
+    return said;
+  }
+
   touch(type, x, y, fingertip = 24) {
     const touchPoints = [{ x, y, radiusX: fingertip / 2, radiusY: fingertip / 2 }];
     return this.send("Input.dispatchTouchEvent", { type, touchPoints });

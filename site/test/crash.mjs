@@ -54,18 +54,6 @@ test("after a crash, the page has the hearts and opens on the warm note", async 
   await tab.waitFor(threeHearts);
 });
 
-// Everything that the page says has been won or kept.
-async function record(tab) {
-  await tab.press("Letters");
-  await tab.waitFor("dialog");
-  const said = await tab.run(() => JSON.stringify([
-    [...document.querySelectorAll("nav button")].map((it) => it.ariaLabel),
-    document.querySelector("dialog").textContent,
-  ]));
-  await tab.press("Close");
-  return said;
-}
-
 test("a crash takes nothing, even hearts whose letter has been replaced", async (t) => {
   const browser = new Browser(t);
   let tab = await browser.openGame();
@@ -77,7 +65,7 @@ test("a crash takes nothing, even hearts whose letter has been replaced", async 
   await tab.press("The cake");
   await winTheCake(tab);
   await flyTheFirstLetterAgain(tab);
-  const before = await record(tab);
+  const before = await tab.winnings();
   tab = await crashAndReopen(browser);
-  await until(async () => await record(tab) === before);
+  await until(async () => await tab.winnings() === before);
 });
