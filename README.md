@@ -72,8 +72,11 @@ found.
   cake is waiting on, even if it's another tab that changes it.
 - A damaged save, or a browser that won't store one, never stops play. A damaged letter goes with
   those after it, and if the save can't be read at all, every letter does. The endings and the
-  hearts are saved apart from them. If nothing can be stored, the page says so, and your letters
-  last until it's closed or reloaded.
+  hearts have a save each, and damage to that can lose them. No notice tells of damage.
+- If nothing can be stored, the page says so, and what you've won lasts until it's closed or
+  reloaded. Whenever a tab saves a letter, it saves all the hearts and endings that it knows of too,
+  or says under the reading that it couldn't. It won't put a save that had failed over one that
+  another tab has made since.
 
 ## A note of your own
 

@@ -30,13 +30,6 @@ pub fn best_for(story: Story) -> Hearts {
   max(earned else 0, max(@hearts.value.of(story), @old_hearts.value.of(story)))
 }
 
-fn save_hearts() {
-  won = stories.all.map(story => (story, best_for(story)))
-  @hearts.change(
-    it => for (story, best) in won { it.best[story.title()] = max(best, it.of(story)) }
-  )
-}
-
 pub fn letters_of(story: Story) -> Correspondence { @letters.value.open(story) }
 
 // The ending that the letters reach counts too, in case only they could be saved.
@@ -47,14 +40,28 @@ pub fn endings_of(story: Story) -> List<Fate> {
 
 // Returns false if the letter doesn't follow from those in the newest save.
 pub fn keep(story: Story, sent: Sent) -> Bool {
-  found_before = endings_of(story)
-  save_hearts()
+  // The letters that this one replaces may be all that shows what they won.
+  save_winnings()
   if not @letters.change(it => it.keep(story, sent)) { return false }
-  save_hearts()
-  found = found_before + endings_of(story)
-  if found.any(fate => not @endings.value.has(story, fate)) {
-    @endings.change(it => for fate in found { it.add(story, fate) })
-  }
-
+  save_winnings()
   true
 }
+
+// This saves everything each time, since a slot also holds what it has failed to save.
+fn save_winnings() {
+  won = stories.all.map(story => (story, best_for(story))).filter(((_, best)) => best > 0)
+  if not won.is_empty() {
+    @hearts.change(
+      it => for (story, best) in won { it.best[story.title()] = max(best, it.of(story)) }
+    )
+  }
+
+  found = stories.all.flat_map(story => endings_of(story).map(fate => (story, fate)))
+  if not found.is_empty() {
+    @endings.change(it => for (story, fate) in found { it.add(story, fate) })
+  }
+}
+
+// The page's notice only tells of the first save that fails, so this has to be shown as well.
+pub live has_saved_letters_only =
+  not @letters.has_failed and (@hearts.has_failed or @endings.has_failed)

@@ -1,6 +1,7 @@
 // What happens at the far window: the letter is read out, and then it's answered.
 import icons { Icon }
 import ../game { Place }
+import ../progress
 import ../rules/ink { ink_of }
 import ../rules/reply { Delivery, Reply }
 import ../rules/stories
@@ -19,6 +20,11 @@ pub view Arrival(delivery: Delivery) {
           " "
         }
       </blockquote>
+      if game.sequel is not none and progress.has_saved_letters_only {
+        <p class="warning" role="alert">
+          "This letter was saved, but your latest hearts or endings couldn't be saved."
+        </p>
+      }
       if not game.is_answered {
         <button class="small" on.click={game.skip_reading()}>"Skip to the reply"</button>
       }
