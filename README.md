@@ -7,10 +7,11 @@ ones. At the far window what's left is read out, and you get a reply.
 It's a web page written in Stet, and Stet's pages are experimental. It has only been tried in
 Chromium.
 
-    stet run --watch    # serves it at http://127.0.0.1:8080, with Node 22.15 or later
-    stet test           # runs the tests, some of them in Chromium
-    stet prove          # proves the claims
-    stet release        # writes the site to site/dist
+    stet run --watch       # serves it at http://127.0.0.1:8080, with Node 22.15 or later
+    stet test              # runs the tests, some of them in Chromium
+    stet test --scripts    # also runs the scripts in site/test, on the built site
+    stet prove             # proves the claims
+    stet release           # writes the site to site/dist
 
 ## How to play
 
@@ -21,8 +22,8 @@ the ring its way, and so does a gust. To keep the words dry, dip the nose.
 - **Mouse:** point at a word on the flat copy, or move over the town.
 - **Keys:** the arrows or WASD tilt the plane, and it stays as you leave it. P or Escape pauses.
   The letters go by their places on a QWERTY keyboard.
-- **Touch:** touch a word, or drag across the sky. A touch on the flat copy presses no button, however
-  near one is. On a screen as small as 568 by 320, the sheet partly covers two stories' buttons.
+- **Touch:** touch a word, or drag across the sky. A touch on the flat copy presses no button,
+  however near. On a screen as small as 568 by 320, the sheet partly covers two stories' buttons.
 
 Five kind words and no rude one earn three hearts, and one to four earn two. One or two rude
 words still earn a heart if the kind ones outnumber them. The plane always arrives, however wet it
@@ -83,11 +84,12 @@ found.
 - The box keeps all that you type or paste. A note that won't fit on the plane can't be folded until
   you take some of it back.
 - The name is limited to 20 characters, of which an emoji may take two or more.
-- The note and its name go when their tab is closed, or the browser quits or crashes, so that an angry
-  one isn't left behind. Reopening the tab or restoring the session doesn't bring them back. They
-  also go when the browser unloads the page to save memory, as it may once you've left for another.
+- The note and its name go when their tab is closed, or the browser quits or crashes, so that an
+  angry one isn't left behind. Reopening the tab or restoring the session doesn't bring them back.
+- They also go if the browser unloads an idle tab, or if you leave for another page, unless Back
+  finds this one still in the browser's memory. A duplicate of the tab doesn't have them.
 - They outlast the dialog, a flight and a reload. A reload loses them only if it's cut short before
-  the page starts, if nothing can be stored, or if the browser has no `pageswap` event to warn of it.
+  the page starts, if nothing can be stored, or if the browser has no `pageswap` event.
 - It has no choice, so nothing in it is boxed. But the recipient answers a word such as "lemon" just
   as in a story.
 - It's greeted only if it ends with one of the six names, since the recipient can't tell a name from
@@ -115,7 +117,8 @@ Case, curly apostrophes and the punctuation around a word make no difference. Wo
 joins, as in "lazy,lovely" or "pig-headed", each count, and are washed out together.
 
 The recipient knows nothing beyond that, such as sarcasm or a threat in plain words. The dialog
-shows which of your words count.
+shows which of your words count. An apostrophe, a single quote or an unseen character can hide a
+rude word, as in "lazy'stupid", and a pasted direction mark can reverse the reading.
 
 ## The rules that it keeps
 
@@ -197,6 +200,22 @@ painted once, and both pictures are cut from that painting.
   So is the page's part: which note it opens, when it saves, two tabs, damage, a full browser, and
   what Letters shows.
 
+**Nothing that you've won is lost without a word while later letters are kept,** unless its save is
+damaged.
+- Only tested: in a browser that's killed, one that's full and then has room, one that refuses just
+  the hearts or the endings, and one in which another tab has saved them meanwhile.
+
+**A touch on the flat copy never ends or interrupts a flight.**
+- Only tested: with an emulated fingertip, at the nose on five sizes of phone, and beside every
+  button that's within its reach on four.
+
+**A closed tab never gives your own note back.** The note is only stored while a reload is under
+way, and only the page that was loading then will take it.
+- Only tested: by reopening the tab and by restoring the session, even halfway through a reload.
+
+**The pictures come back by themselves when the browser's graphics restart.**
+- Only tested: at each stage of a flight and in Letters, pixel for pixel against a second browser.
+
 A kept letter's reply isn't saved, but worked out again from its words. So rewording a reply rewords
 it in Letters too, and rewording a note may make its saved letters count as damaged.
 
@@ -212,7 +231,7 @@ but of the browser's own speech and the other sounds, only that a flight can be 
 
 ## The code
 
-All of it is in site/src.
+All of it is in site/src. The scripts in site/test do to a real Chromium what a page test can't.
 
 | | |
 |-|-|
@@ -220,6 +239,7 @@ All of it is in site/src.
 | rules/stories/ | Each story's later notes and endings. The pairs are in rules/choice.stet, and what's said back is in rules/remarks.stet |
 | draw/ | The paper, the plane and the town, on 2D canvases |
 | game.stet, controls.stet | The state, and the input that changes it |
+| own_draft.stet | The note that's being written, and how it outlasts a reload |
 | easel.stet, sound.stet, progress.stet | What follows the state: the pictures, the sound and what's saved |
 | luck.stet, voice.stet | The ports for the rain's seed and for speech, which tests replace |
 | app.stet, views/ | The markup |

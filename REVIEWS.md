@@ -1,5 +1,8 @@
 # Reviews
 
+Bugs 1, 2, 5, 6 and 7 below have been fixed. The owner has settled the others and the questions as
+they are, and README.md gives them as limits.
+
 ## 2027-01-09, at 3d2e697
 
 I played the built site in headless Chromium. All five stories were flown to an ending, and in all
