@@ -71,6 +71,8 @@ found.
 - If a letter outlasts a crash, so do the hearts and endings won by then. They come back a moment
   after the page opens. So until you choose a note or throw one, the page keeps to the note that The
   cake is waiting on, even if it's another tab that changes it.
+- If storage is still full after a crash, letters and hearts only return once there's room and the
+  page is reloaded.
 - A damaged save, or a browser that won't store one, never stops play. A damaged letter goes with
   those after it, and if the save can't be read at all, every letter does. The endings and the
   hearts have a save each, and damage to that can lose them. No notice tells of damage.
