@@ -3,9 +3,10 @@ import test_tabs { BrowserTab, TabStorageArea, css, wait }
 import ./luck { Luck }
 import ./player { open_game, read_out, reply }
 import ./rules/correspondence { Flying }
+import ./rules/pilot { rude_words }
 import ./rules/story { Chapter }
 import ./storyteller {
-  begin_with, buttons, cake, fly_and_wash, fly_unsteered, is_showing, kept_words, rude_words,
+  begin_with, buttons, cake, fly_and_wash, fly_unsteered, is_showing, kept_words,
   shelter_to_the_window, throw, wash,
 }
 import ./twin { KnownRain }

@@ -7,10 +7,10 @@ import ./rules/archive { Archive }
 import ./rules/correspondence { Flying, sent_as }
 import ./rules/flight { Flight, Tilt }
 import ./rules/notes { Note }
+import ./rules/pilot { rude_words }
 import ./rules/sheet
 import ./rules/stories
 import ./rules/story { Chapter }
-import ./rules/tone
 import ./twin { Move, fly, follow, held_until_wet }
 
 pub fn cake(chapter: Chapter) -> Note { stories.all[0].note(chapter) }
@@ -35,10 +35,6 @@ pub fn wait_for_the_reply(tab: BrowserTab) {
   wait_to_arrive(tab)
   tab.click("Skip to the reply")
   wait(1s)
-}
-
-pub fn rude_words(note: Note) -> List<Text> {
-  note.letter().original.filter(word => tone.tone_of(word) == :rude)
 }
 
 // Holds each of these words in the rain until it's gone.

@@ -1,8 +1,5 @@
-import ./letter { written }
-import ./reply { Reply, deliver }
+import ./reply { reply_for }
 import ./tone { tone_of }
-
-fn reply_for(text: Str) -> Reply { deliver(written(text)).reply }
 
 // The lines that a word or two add to the reply.
 fn lines_added(text: Str, more: Str) -> List<Text> {

@@ -19,7 +19,7 @@ pub fn sent_as(story: Story, chapter: Chapter, flying: Flying) -> Sent {
   Sent { chapter, letter }
 }
 
-// The ticket's rules, with no words in them.
+// Where each letter leads, by the rules that README.md gives under Stories, with no words in them.
 fn model_next(letters: [(Chapter, Flying)]) -> Chapter? {
   match letters.last() {
     none => :opening

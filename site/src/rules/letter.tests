@@ -4,6 +4,16 @@ fn drip(edit letter: Letter, position: Int, drops: Int) {
   for _ in 0..drops { letter.catch_drop(letter.words[position].area.center()) }
 }
 
+// The text with each of these words washed out by hand, and no other mark.
+pub fn wash_out(text: Str, unwanted: [Text]) -> Letter {
+  var letter = written(text)
+  for position, word in words_of(text) {
+    if unwanted.has(word) { drip(edit letter, position, 5) }
+  }
+
+  letter
+}
+
 test "the fifth drop washes a word out" {
   var letter = written("I will never forgive you")
   drip(edit letter, 2, 4)

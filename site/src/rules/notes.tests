@@ -3,9 +3,9 @@ import random
 import sha256
 import ./flight { Tilt }
 import ./pilot { careful_stick, flown }
-import ./letter { words_of, written }
+import ./letter { words_of }
 import ./mood { kind_enough }
-import ./reply { Reply, deliver }
+import ./reply { Reply, deliver, reply_for }
 import ./tone { Tone, noticed, tone_of }
 
 fn polite(note: Note) -> Text {
@@ -56,7 +56,7 @@ test "each note has just the rude and kind words that it was written with" {
 
 // The lines of a reply to a signed note, without its greeting, its opening and its farewell.
 fn remarks_on(text: Str) -> List<Text> {
-  lines = deliver(written(text)).reply.lines
+  lines = reply_for(text).lines
   lines[2..lines.size - 1]
 }
 
@@ -130,7 +130,7 @@ fn abridgments(note: Note) -> List<Text> {
 
 // The reply below its greeting, which has to be there just if the text ends with this name.
 fn reply_below_greeting(text: Str, name: Str) -> Reply {
-  reply = deliver(written(text)).reply
+  reply = reply_for(text)
   if not text.ends_with(name) { return reply }
   expect reply.lines[0] == ["", "", "Dear ", "Dearest "][reply.mood.hearts] + "{name},"
   Reply { ..reply, lines: reply.lines[1..] }

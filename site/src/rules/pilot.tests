@@ -1,11 +1,20 @@
 // Ways for a test to get a note to the far window.
 import ./flight { Flight, Tilt }
-import ./letter { Letter, Word }
+import ./letter { Letter, Word, wash_out }
 import ./notes { Note }
 import ./tone { tone_of }
 
+pub fn rude_words(note: Note) -> List<Text> {
+  note.letter().original.filter(word => tone_of(word) == :rude)
+}
+
+// The note as a perfect flight would leave it, without its rude words and the `unwanted` ones.
+pub fn washed(note: Note, unwanted: [Text] = []) -> Letter {
+  wash_out(note.text, rude_words(note) + unwanted)
+}
+
 // The first word that's left and is either rude or `unwanted`.
-pub fn next_target(letter: Letter, unwanted: [Str]) -> Word? {
+fn next_target(letter: Letter, unwanted: [Str]) -> Word? {
   letter.words.first_where(word => {
     word.is_legible() and (unwanted.has(word.text) or tone_of(word.text) == :rude)
   })
@@ -26,11 +35,4 @@ pub fn flown(note: Note, seed: Int, pilot: fn(Flight) -> Tilt) -> Letter {
   var flight = note.flight(seed)
   while not flight.has_arrived() { flight.advance(0.5, pilot(flight)) }
   flight.letter
-}
-
-// The note with its rude words and the `unwanted` ones washed out by hand, and no other mark.
-pub fn washed(note: Note, unwanted: [Str] = []) -> Letter {
-  var letter = note.letter()
-  while next_target(letter, unwanted) is some(word) { letter.catch_drop(word.area.center()) }
-  letter
 }

@@ -1,11 +1,11 @@
 import ./journey { Token, hearts_for }
-import ./letter { words_of, written }
+import ./letter { wash_out, words_of, written }
 import ./pilot { washed }
 import ./signature { signed_notes }
 import ./stories
 import ./tone { count_of, known_words, tone_of }
 
-fn reply_for(text: Str) -> Reply { deliver(written(text)).reply }
+pub fn reply_for(text: Str) -> Reply { deliver(written(text)).reply }
 
 test "rude words are quoted back, each with its retort" {
   reply = reply_for("You vain, lazy TURNIP!")
@@ -39,8 +39,7 @@ test "a letter with no feeling in it is puzzling" {
 }
 
 test "a word that's washed out might as well not have been written" {
-  var letter = written("I will never marry you")
-  for _ in 0..5 { letter.catch_drop(letter.words[2].area.center()) }
+  letter = wash_out("I will never marry you", ["never"])
   expect deliver(letter).reply == reply_for("I will marry you")
   expect deliver(letter).reply != reply_for("I will never marry you")
 }
@@ -97,16 +96,6 @@ test "a subject is noticed wherever it's joined on" {
   ]
 }
 
-fn delivered_without(text: Str, unwanted: [Str]) -> Delivery {
-  var letter = written(text)
-  for word in copy letter.words {
-    if not unwanted.has(word.text) { continue }
-    for _ in 0..5 { letter.catch_drop(word.area.center()) }
-  }
-
-  deliver(letter)
-}
-
 // How many rude words there are, and how many kind ones.
 fn counts_in(text: Str) -> (Int, Int) {
   (count_of(:rude, words_of(text)), count_of(:kind, words_of(text)))
@@ -121,7 +110,7 @@ test "a denial and an insult in the plural earn no heart until they're washed ou
     "“Idiots”? This from someone who posts letters out of a window.",
   ]
 
-  washed = delivered_without(text, ["isn't", "idiots"])
+  washed = deliver(wash_out(text, ["isn't", "idiots"]))
   expect washed.words.join(" ") == "This love, you" and washed.reply.mood.hearts == 2
 }
 
@@ -129,7 +118,7 @@ test "five kindnesses that are each denied make the recipient furious" {
   text = "You aren't kind, you aren't funny, you aren't clever, you aren't nice, "
     + "you aren't my friend"
   expect counts_in(text) == (5, 5) and reply_for(text).mood == :furious
-  expect delivered_without(text, ["aren't"]).reply.mood.hearts == 3
+  expect deliver(wash_out(text, ["aren't"])).reply.mood.hearts == 3
 }
 
 test "a refusal to marry isn't taken for a yes" {
@@ -204,7 +193,7 @@ test "the greeting is as warm as the reply" {
     == (3, "Dearest Jo, / Oh! I have read this three times.")
   expect start_of(deliver(washed(trumpet, ["gifted"])).reply)
     == (2, "Dear Flat 4, / It's a bit smudged, but I think I follow.")
-  expect start_of(delivered_without(cake.text, ["greedy,", "thieving,", "never"]).reply)
+  expect start_of(deliver(wash_out(cake.text, ["greedy,", "thieving,", "never"])).reply)
     == (1, "Jo, / I nearly smiled at this. Nearly.")
   expect start_of(reply_for(cake.text)) == (0, "Jo, / How dare you.")
   expect start_of(reply_for("Oaf. Jo")) == (0, "Jo, / Well. That stung.")
@@ -221,13 +210,13 @@ test "a signature that's washed out, or half of one, takes just the greeting wit
   for (note, name) in signed_notes() {
     signed = deliver(washed(note)).reply
     for lost in [name] + words_of(name) {
-      unsigned = deliver(washed(note, lost.words().list())).reply
+      unsigned = deliver(washed(note, words_of(lost))).reply
       expect unsigned == Reply { ..signed, lines: signed.lines[1..] }
     }
   }
 }
 
 test "a name that the rain leaves at the end is greeted as if it had been written there" {
-  reply = delivered_without("Sorry, Jo. Love, Kim", ["Love,", "Kim"]).reply
+  reply = deliver(wash_out("Sorry, Jo. Love, Kim", ["Love,", "Kim"])).reply
   expect reply == reply_for("Sorry, Jo.") and reply.lines[0] == "Dear Jo,"
 }

@@ -5,7 +5,7 @@ import ./story { Chapter }
 
 fn signature_of(text: Str) -> Str? { writer_of(words_of(text))?.signature }
 
-// The ticket gives these, so they're written out here, and not looked up.
+// README.md gives these, so they're written out here, and not looked up.
 const names: List<Text> = ["Jo", "Flat 4", "Bea", "Desk Nine", "Desk Two", "Ash"]
 
 test "a name is known in any case, and whatever punctuation is around it" {

@@ -80,7 +80,7 @@ test "the cake's warm note is answered on the word that arrives" {
   ]
 }
 
-fn sequel_without(chapter: Chapter, unwanted: [Str]) -> Sequel {
+fn sequel_without(chapter: Chapter, unwanted: [Text]) -> Sequel {
   all[0].sequel(chapter, washed(all[0].note(chapter), unwanted).survivors())
 }
 

@@ -1,9 +1,10 @@
 import test_tabs { BrowserTab, css }
 import ../luck { Luck }
 import ../player { open_game, read_out, reply }
+import ../rules/pilot { rude_words }
 import ../storyteller {
-  begin_with, buttons, cake, fly_and_wash, hearts, is_showing, kept_words, rude_words,
-  shelter_to_the_window, throw, wash,
+  begin_with, buttons, cake, fly_and_wash, hearts, is_showing, kept_words, shelter_to_the_window,
+  throw, wash,
 }
 import ../twin { KnownRain }
 

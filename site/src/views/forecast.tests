@@ -1,7 +1,8 @@
 import test_tabs { BrowserTab, css }
 import ../luck { Luck }
 import ../player { open_game }
-import ../storyteller { begin_with, cake, rude_words, throw, wash }
+import ../rules/pilot { rude_words }
+import ../storyteller { begin_with, cake, throw, wash }
 import ../twin { KnownRain }
 
 with test_tabs, Luck = KnownRain { number: 3 }
