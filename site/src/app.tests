@@ -1,12 +1,11 @@
 import random
-import test_tabs { BrowserTab, TestColor, becomes_true, css, wait }
+import test_tabs { BrowserTab, becomes_true, css, wait }
 import ./player {
-  exposed, flat_color, open_game, open_on_a_phone, point_at_sheet, tallies, wait_to_arrive, water,
+  dry_paper, exposed, flat_color, open_game, open_on_a_phone, point_at_sheet, tallies,
+  wait_to_arrive, water,
 }
 
 with test_tabs
-
-const dry_paper = TestColor { r: 251, g: 245, b: 230, a: 255 }
 
 test "nothing moves or gets wet until the flight starts" {
   tab = open_game()

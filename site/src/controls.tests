@@ -1,8 +1,10 @@
 import test_tabs { BrowserTab, becomes_true, css, wait }
 import ./luck { Luck }
-import ./player { is_inside, open_game, open_on_a_phone, screen_of, tallies, water }
-import ./storyteller { begin_with, cake, fly_and_wash, hearts, is_showing }
-import ./twin { KnownRain }
+import ./player {
+  flat_scale, hearts, is_inside, is_showing, open_game, open_on_a_phone, screen_of, tallies, water,
+}
+import ./storyteller { begin_with, cake }
+import ./twin { KnownRain, fly_and_wash }
 
 with test_tabs
 
@@ -21,7 +23,7 @@ test "both pictures and the tallies fit on a phone, whichever way up it is" {
 test "a touch on a word aims at it" {
   tab = open_on_a_phone(390, 800)
   tab.tap("Fly it")
-  scale = tab.bounding_box(css("#flat-copy")).width / 760.0
+  scale = flat_scale(tab)
   tab.finger_down(css("#flat-copy"), 290.0 * scale, 364.0 * scale)
   tab.finger_up()
   wait(5s)

@@ -1,7 +1,7 @@
 import test_tabs { BrowserTab, TestColor, becomes_true, css, wait }
 import vectors { vec2 }
 import ./draw/pose { Pose }
-import ./player { flat_color, open_game, point_at_sheet, tallies, water }
+import ./player { dry_paper, flat_color, open_game, point_at_sheet, tallies, water }
 import ./rules/flight { Tilt }
 import ./rules/notes
 import ./rules/sheet { Spot }
@@ -47,7 +47,7 @@ test "the pictures are drawn again when the window changes size" {
   tab.resize(1300, 900)
   wait(500ms)
   expect tab.attribute(css("#sky"), "height") == "{tab.bounding_box(css("#sky")).height.round()}"
-  expect flat_color(tab, 200, 685) == TestColor { r: 251, g: 245, b: 230, a: 255 }
+  expect flat_color(tab, 200, 685) == dry_paper
 }
 
 test "an arrow points to a ring that has left the sheet" {

@@ -1,13 +1,13 @@
 // Where each letter leads, on the page.
-import test_tabs { css, wait }
+import test_tabs
 import ./luck { Luck }
-import ./player { open_game, point_at_sheet, read_out, reply }
-import ./rules/correspondence { Flying }
-import ./storyteller {
-  begin_with, buttons, cake, fly_and_wash, fly_unsteered, hearts, is_showing, kept_words,
+import ./player {
+  buttons, dip_the_nose, fly_unsteered, hearts, is_showing, kept_words, open_game, read_out, reply,
   wait_for_the_reply,
 }
-import ./twin { KnownRain, throw_note }
+import ./rules/correspondence { Flying }
+import ./storyteller { begin_with, cake }
+import ./twin { KnownRain, fly_and_wash, throw_note }
 
 with test_tabs, Luck = KnownRain { number: 3 }
 
@@ -30,7 +30,7 @@ test "three hearts lead to the warm note, and lemon to its third" {
   // The same words get the same reply in a note of one's own, which has no story.
   (saved, kept) = (tab.stored(:unsent, "letters"), kept_words(tab))
   _ = throw_note(tab, words)
-  point_at_sheet(tab, 380, 5)
+  dip_the_nose(tab)
   wait_for_the_reply(tab)
   expect read_out(tab) == words and reply(tab) == lines and buttons(tab) == ["Try again"]
   expect saved is not none and tab.stored(:unsent, "letters") == saved

@@ -3,15 +3,14 @@ import json
 import test_tabs { BrowserTab, css }
 import ./luck { Luck }
 import ./player {
-  is_inside, open_game, open_on_a_phone, point_at_sheet, read_out, reply, screen_of,
+  dip_the_nose, hearts, is_inside, is_showing, open_game, open_on_a_phone, read_out, reply,
+  screen_of, wait_for_the_reply,
 }
 import ./rules/archive { Archive }
 import ./rules/stories
 import ./rules/story { Chapter }
-import ./storyteller {
-  cake, fly_and_wash, hearts, is_showing, shelter_to_the_window, throw, wait_for_the_reply, wash,
-}
-import ./twin { KnownRain, throw_note }
+import ./storyteller { cake }
+import ./twin { KnownRain, fly_and_wash, shelter_to_the_window, throw, throw_note, wash }
 
 with test_tabs, Luck = KnownRain { number: 3 }
 
@@ -86,7 +85,7 @@ test "a note of one's own is greeted only if it ends with one of the six names" 
   )
   tab = open_game()
   _ = throw_note(tab, text)
-  point_at_sheet(tab, 380, 5)
+  dip_the_nose(tab)
   wait_for_the_reply(tab)
   expect read_out(tab) == text and hearts(tab) == "{won} of 3 hearts"
   expect reply(tab).join("\n").starts_with("{start}\n")

@@ -7,7 +7,7 @@ import ./rules/journey { Token, hearts_for, left_of, spelled }
 import ./rules/letter { written }
 import ./rules/reply as replies { deliver }
 import ./rules/sheet { Area, Spot }
-import ./twin { KnownRain, Move, fly, throw_note }
+import ./twin { KnownRain, Move, fly, nose_down, throw_note }
 import ./voice { Listener, Voice }
 
 with test_tabs, Luck = KnownRain { number: 3 }, Voice = Listener {}
@@ -40,8 +40,6 @@ fn is_readable(dry: [Int], wet: [Int]) -> Bool {
   showing * 2 > strokes
 }
 
-const shelter = Move { x: 380, y: 5, frames: 4 }
-
 // A flight in Chromium takes seconds, so this draws a few. rules/journey.tests draws hundreds.
 test "the window gets the words that are left on the flat copy" {
   set_time_limit(240s)
@@ -51,7 +49,7 @@ test "the window gets the words that are left on the flat copy" {
   tab.resize(1000, 640, pixel_ratio: 2.0)
   tab.click("Sound")
   var twin = throw_note(tab, spelled(tokens).join(" "))
-  fly(tab, edit twin, shelter)
+  fly(tab, edit twin, nose_down(4))
   dry = twin.letter.words.map(word => contrasts(tab, word.area))
 
   // Words are held in the rain until they're just washed out, or just short of it.
@@ -63,7 +61,7 @@ test "the window gets the words that are left on the flat copy" {
     }
   }
 
-  while not twin.has_arrived() { fly(tab, edit twin, shelter) }
+  while not twin.has_arrived() { fly(tab, edit twin, nose_down(4)) }
   left = left_of(tokens, twin)
   text = spelled(left).join(" ")
   expect left.size < tokens.size

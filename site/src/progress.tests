@@ -1,26 +1,19 @@
 // What's kept when tabs disagree, a save is damaged, or the browser crashes or won't store one.
 import test_tabs { BrowserTab, TabStorageArea, css, wait }
 import ./luck { Luck }
-import ./player { open_game, read_out, reply }
+import ./player {
+  buttons, endings_found, fly_unsteered, is_showing, kept_words, open_game, read_out, reply,
+  story_hearts,
+}
 import ./rules/correspondence { Flying }
 import ./rules/pilot { rude_words }
 import ./rules/story { Chapter }
-import ./storyteller {
-  begin_with, buttons, cake, fly_and_wash, fly_unsteered, is_showing, kept_words,
-  shelter_to_the_window, throw, wash,
-}
-import ./twin { KnownRain }
+import ./storyteller { begin_with, cake }
+import ./twin { KnownRain, fly_and_wash, shelter_to_the_window, throw, wash }
 
 with test_tabs, Luck = KnownRain { number: 3 }
 
 const up_to_the_third: List<(Chapter, Flying)> = [(:opening, :keep_both), (:warm, :keep(:first))]
-
-fn cake_endings(tab: BrowserTab) -> Text {
-  tab.click("Letters")
-  found = tab.texts(css(".found"))[0]
-  tab.click("Close")
-  found
-}
 
 test "old hearts still show, and a letter that another tab has overtaken isn't kept" {
   set_time_limit(240s)
@@ -59,7 +52,7 @@ test "a third letter finds no ending if the story has changed, even unheard by i
   tab.store(:unsent, "letters", changed, is_heard: false)
   fly_and_wash(tab, cake(:third(:first)), ["vicar"])
   expect tab.is_visible("This letter wasn't kept") and tab.count(css(".ending")) == 0
-  expect cake_endings(tab) == "0 of 4 endings" and tab.stored(:unsent, "letters") == changed
+  expect endings_found(tab)[0] == "0 of 4 endings" and tab.stored(:unsent, "letters") == changed
 }
 
 test "a damaged save doesn't stop play, and damaged letters lose no ending" {
@@ -76,7 +69,7 @@ test "a damaged save doesn't stop play, and damaged letters lose no ending" {
   ] {
     tab.store(:unsent, "letters", damaged)
     tab.reload()
-    expect kept_words(tab).is_empty() and cake_endings(tab) == "1 of 4 endings"
+    expect kept_words(tab).is_empty() and endings_found(tab)[0] == "1 of 4 endings"
   }
 
   tab.store(:unsent, "letters", "\{")
@@ -94,7 +87,7 @@ test "an ending that only the letters have is saved before they're replaced" {
   expect tab.stored(:unsent, "endings") is none
   fly_unsteered(tab)
   tab.reload()
-  expect kept_words(tab).size == 1 and cake_endings(tab) == "1 of 4 endings"
+  expect kept_words(tab).size == 1 and endings_found(tab)[0] == "1 of 4 endings"
 }
 
 test "a whole story can be played in a browser that won't store it" {
@@ -108,7 +101,7 @@ test "a whole story can be played in a browser that won't store it" {
   tab.click("Write back")
   fly_and_wash(tab, cake(:third(:second)), ["padlock"])
   expect tab.is_visible("Jo & Sam's") and tab.stored(:unsent, "letters") is none
-  expect kept_words(tab).size == 3 and cake_endings(tab) == "1 of 4 endings"
+  expect kept_words(tab).size == 3 and endings_found(tab)[0] == "1 of 4 endings"
 }
 
 // A crash can take all but the area `:unsent`, which is put back a moment after the page opens.
@@ -124,23 +117,15 @@ fn crash(tab: BrowserTab, meanwhile: fn()) {
   wait(250ms)
 }
 
-fn story_buttons(tab: BrowserTab) -> List<Text> {
-  List.filled_by(5, i => tab.name_of(css("nav button:nth-of-type({i + 1})")))
-}
-
 test "a crash takes no heart that an earlier release saved, or that only a letter shows" {
   set_time_limit(120s)
   tab = open_game()
   tab.store(:local, "progress", `{"best": {"The job": 2}}`)
   begin_with(tab, [(:opening, :keep_both)])
-  won: List<Text> = [
-    "The cake, 3 of 3 hearts", "The trumpet, 0 of 3 hearts", "The scarf, 0 of 3 hearts",
-    "The job, 2 of 3 hearts", "The question, 0 of 3 hearts",
-  ]
-  expect story_buttons(tab) == won
+  expect story_hearts(tab) == [3, 0, 0, 2, 0]
   fly_the_first_letter_again(tab)
   crash(tab, () => {})
-  expect story_buttons(tab) == won
+  expect story_hearts(tab) == [3, 0, 0, 2, 0]
 }
 
 type Haste =
@@ -213,7 +198,7 @@ test "an ending that was found in a full browser is saved once there's room" {
   fly_the_trumpet(tab)
   fly_the_first_letter_again(tab)
   tab.reload()
-  expect kept_words(tab).size == 2 and cake_endings(tab) == "1 of 4 endings"
+  expect kept_words(tab).size == 2 and endings_found(tab)[0] == "1 of 4 endings"
   expect is_showing(tab, cake(:sore))
 }
 
@@ -226,7 +211,7 @@ test "hearts that were won in a full browser are saved once there's room" {
   tab.set_storage_full(false)
   fly_the_trumpet(tab)
   tab.reload()
-  expect story_buttons(tab)[0] == "The cake, 3 of 3 hearts"
+  expect story_hearts(tab) == [3, 0, 0, 0, 0]
   tab.click("Letters")
   expect tab.count(css(".kept")) == 2 and tab.count(css(".kept .won")) == 0
 }

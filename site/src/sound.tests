@@ -1,8 +1,12 @@
 import test_tabs { wait }
-import ./player { open_game, reply, wait_to_arrive, wash_the_cake_note }
+import ./luck { Luck }
+import ./player { dip_the_nose, open_game, reply, wait_to_arrive }
+import ./rules/pilot { rude_words }
+import ./storyteller { cake }
+import ./twin { KnownRain, throw, wash }
 import ./voice { Listener, Voice }
 
-with test_tabs
+with test_tabs, Luck = KnownRain { number: 3 }
 
 test "sound starts off, and a whole flight can be played with it on" {
   set_time_limit(120s)
@@ -10,8 +14,9 @@ test "sound starts off, and a whole flight can be played with it on" {
   expect tab.attribute("Sound", "aria-pressed") == "false"
   tab.click("Sound")
   expect tab.attribute("Sound", "aria-pressed") == "true"
-  tab.click("Fly it")
-  wash_the_cake_note(tab)
+  var twin = throw(tab, cake(:opening))
+  wash(tab, edit twin, rude_words(cake(:opening)))
+  dip_the_nose(tab)
   wait_to_arrive(tab)
   tab.click("Sound")
   wait(10s)
@@ -23,8 +28,9 @@ test "what's spoken is what arrived, and only while the sound is on and the lett
   set_time_limit(120s)
   tab = open_game()
   tab.click("Sound")
-  tab.click("Fly it")
-  wash_the_cake_note(tab)
+  var twin = throw(tab, cake(:opening))
+  wash(tab, edit twin, rude_words(cake(:opening)))
+  dip_the_nose(tab)
   expect Voice.said.is_empty()
   wait_to_arrive(tab)
   arrived = "Dear Sam, you ate my cake, you wonderful friend. I will forgive you. Bring your face "

@@ -1,11 +1,14 @@
-// Flies the same flight on the page and in the test, a frame at a time, so that a test knows just
-// what the page should show.
+// Steers the page's plane. The same flight is flown in the test, a frame at a time, so that a test
+// knows just what the page should show. It needs `with Luck = KnownRain { … }`. Most tests only
+// need `fly_and_wash`, which is at the end, below the steps that it's made of.
 import test_tabs { BrowserTab, wait }
 import ./luck { Luck }
-import ./player { point_at_sheet, water }
+import ./player { is_showing, nose, point_at_sheet, wait_for_the_reply, water }
 import ./rules/flight { Flight, Tilt }
+import ./rules/notes { Note }
 import ./rules/own_note { compose }
-import ./rules/sheet { Wing }
+import ./rules/pilot { rude_words }
+import ./rules/sheet { Spot, Wing }
 
 pub data KnownRain { number: Int }
 
@@ -16,6 +19,8 @@ pub KnownRain is Luck {
 // The pointer is held at a place on the sheet for some frames, of which there are four a second.
 pub data Move { x: Int, y: Int, frames: Int }
 
+pub fn nose_down(frames: Int) -> Move { Move { x: nose.x, y: nose.y, frames } }
+
 pub fn twin_of(text: Str, seed: Int) -> Flight {
   :ready(note) = compose("Al", text) else panic("the note should fit")
   note.flight(seed)
@@ -23,6 +28,13 @@ pub fn twin_of(text: Str, seed: Int) -> Flight {
 
 pub fn follow(edit twin: Flight, move: Move) {
   for _ in 0..move.frames { twin.advance(0.25, Tilt.exposing(F64(move.x), F64(move.y))) }
+}
+
+// Starts the flight of the note that's showing, and returns its twin.
+pub fn throw(tab: BrowserTab, note: Note) -> Flight {
+  expect is_showing(tab, note)
+  tab.click("Fly it")
+  note.flight(Luck.seed())
 }
 
 // Writes a note and throws it, and returns the twin of its flight.
@@ -43,15 +55,43 @@ pub fn fly(tab: BrowserTab, edit twin: Flight, move: Move) {
     == [Wing.left, :right].map(wing => twin.letter.water_on(wing).with_noun("drop", "drops"))
 }
 
-// Each move of the pointer is slow in Chromium, so this finds how long to hold just one, for the
-// word at this position to have so many drops.
-pub fn held_until_wet(twin: Flight, aim: Move, position: Int, drops: Int) -> Move {
+// Holds this spot in the rain, allowing for the sag, until the word at this position has so many
+// drops. Each move of the pointer is slow in Chromium, so it finds how long to hold just one.
+pub fn wet_word(tab: BrowserTab, edit twin: Flight, position: Int, spot: Spot, drops: Int) {
+  drift = Tilt { roll: twin.sag() }.exposed_spot().x - sheet.middle
+  aim = Move { x: spot.x - drift, y: spot.y, frames: 1 }
   var ahead = copy twin, frames = 0
   while ahead.letter.words[position].drops < drops {
     expect not ahead.has_arrived()
-    follow(edit ahead, Move { ..aim, frames: 1 })
+    follow(edit ahead, aim)
     frames += 1
   }
 
-  Move { ..aim, frames }
+  fly(tab, edit twin, Move { ..aim, frames })
+}
+
+// Holds each of these words in the rain until it's gone.
+pub fn wash(tab: BrowserTab, edit twin: Flight, words: [Text]) {
+  for position, word in copy twin.letter.words {
+    if words.has(word.text) { wet_word(tab, edit twin, position, word.area.center(), 5) }
+  }
+}
+
+pub fn shelter_to_the_window(tab: BrowserTab, edit twin: Flight) {
+  var ahead = copy twin, frames = 0
+  while not ahead.has_arrived() {
+    follow(edit ahead, nose_down(1))
+    frames += 1
+  }
+
+  fly(tab, edit twin, nose_down(frames))
+  wait_for_the_reply(tab)
+}
+
+// Washes out the rude words and the `unwanted` ones, and waits for the reply's buttons.
+pub fn fly_and_wash(tab: BrowserTab, note: Note, unwanted: [Text]) -> ignorable Flight {
+  var twin = throw(tab, note)
+  wash(tab, edit twin, rude_words(note) + unwanted)
+  shelter_to_the_window(tab, edit twin)
+  twin
 }

@@ -2,9 +2,8 @@ import random
 import test_tabs { BrowserTab, wait }
 import ../luck { Luck }
 import ../player { flat_color, open_game }
-import ../rules/flight { Flight, Tilt }
 import ../storyteller { begin_with, cake }
-import ../twin { KnownRain, Move, fly, held_until_wet, throw_note }
+import ../twin { KnownRain, throw_note, wet_word }
 
 with test_tabs, Luck = KnownRain { number: 3 }
 
@@ -88,13 +87,8 @@ test "each letter of a word that's read from the right is where its reader expec
   for place in 1..4 { expect tails[place] < tails[place - 1] - 8 }
 }
 
-// Holds the start of a word in the rain, so that no mark comes near its end.
-fn wet_the_start(tab: BrowserTab, edit twin: Flight, position: Int, drops: Int) {
-  area = twin.letter.words[position].area
-  drift = Tilt { roll: twin.sag() }.exposed_spot().x - sheet.middle
-  aim = Move { x: area.left + 30 - drift, y: area.center().y, frames: 1 }
-  fly(tab, edit twin, held_until_wet(twin, aim, position, drops))
-}
+// While this is held in the rain, no mark comes near the word's end.
+fn start_of(area: Area) -> Spot { Spot { x: area.left + 30, y: area.center().y } }
 
 // How much darker than the paper each point is, along a row through the last part of a word.
 fn ink_at_the_end(tab: BrowserTab, area: Area) -> List<Int> {
@@ -105,8 +99,9 @@ test "a word in Russian leaves a smear when it's washed out" {
   set_time_limit(120s)
   tab = open_game()
   var twin = throw_note(tab, "Достопримечательность")
-  wet_the_start(tab, edit twin, 0, 5)
-  expect ink_at_the_end(tab, twin.letter.words[0].area).any(ink => ink >= 10)
+  area = twin.letter.words[0].area
+  wet_word(tab, edit twin, 0, start_of(area), 5)
+  expect ink_at_the_end(tab, area).any(ink => ink >= 10)
 }
 
 test "ink spreads as it gets wet, and is left as a smear, whatever the alphabet" {
@@ -116,10 +111,10 @@ test "ink spreads as it gets wet, and is left as a smear, whatever the alphabet"
   for position in 0..4 {
     area = twin.letter.words[position].area
     dry = ink_at_the_end(tab, area)
-    wet_the_start(tab, edit twin, position, 3)
+    wet_word(tab, edit twin, position, start_of(area), 3)
     expect twin.letter.words[position].is_legible()
     wet = ink_at_the_end(tab, area)
-    wet_the_start(tab, edit twin, position, 5)
+    wet_word(tab, edit twin, position, start_of(area), 5)
     washed = ink_at_the_end(tab, area)
 
     spread = [dry, wet, washed].map(row => row.count(ink => ink >= 10))

@@ -1,6 +1,6 @@
 import test_tabs { TestColor, css }
 import ../luck { Luck }
-import ../player { flat_color, open_game }
+import ../player { flat_color, nose, open_game }
 import ../twin { KnownRain, Move, fly, follow, throw_note, twin_of }
 
 // This steers from tip to tip, so that the first drizzle leaves a trail of single drops.
@@ -74,7 +74,7 @@ test "a single drop is in the same place in both pictures, on each keel, wing an
 
   // These bank right, fly level and bank left, each with the ring out of the way. In a bank, the
   // higher keel and tip are edge on, or show their backs.
-  for (x, y, higher_side) in [(750, 100, -1), (380, 5, 0), (10, 100, 1)] {
+  for (x, y, higher_side) in [(750, 100, -1), (nose.x, nose.y, 0), (10, 100, 1)] {
     fly(tab, edit twin, Move { x, y, frames: 5 })
     pose = Pose.of(twin, vec2(sky.width, sky.height))
     for panel in Panel.all {

@@ -1,8 +1,11 @@
 import test_tabs { BrowserTab, TestColor, becomes_true, css, wait }
+import ../luck { Luck }
 import ../player {
-  is_inside, open_game, open_on_a_phone, point_at_sheet, read_out, reply, screen_of, wait_to_arrive,
-  wash_the_cake_note,
+  dip_the_nose, is_inside, open_game, open_on_a_phone, read_out, reply, screen_of, tallies,
+  wait_to_arrive,
 }
+import ../storyteller { cake }
+import ../twin { KnownRain, throw, wash }
 
 with test_tabs
 
@@ -13,11 +16,17 @@ fn window_color(tab: BrowserTab) -> TestColor {
   tab.color_at(css("#sky"), sky.width / 2.0 + sky.height * 0.065, sky.height * 0.272)
 }
 
-test "a letter that's washed clean is read out word by word, and forgiven" {
+test "a letter that's washed clean is read out word by word, and forgiven"
+    with Luck = KnownRain { number: 3 } {
   set_time_limit(120s)
   tab = open_game()
-  tab.click("Fly it")
-  wash_the_cake_note(tab)
+  var twin = throw(tab, cake(:opening))
+  for i, word in ["greedy,", "thieving,", "never", "stupid"] {
+    wash(tab, edit twin, [word])
+    expect tallies(tab)[0] == "{3 - i} of 4"
+  }
+
+  dip_the_nose(tab)
   wait(500ms)
   expect tab.has_text(css(".forecast p"), "Nothing rude is left")
   wait_to_arrive(tab)
@@ -47,7 +56,7 @@ test "a letter that's kept dry arrives as it was written, and can be tried again
   set_time_limit(120s)
   tab = open_game()
   tab.click("Fly it")
-  point_at_sheet(tab, 380, 20)
+  dip_the_nose(tab)
   wait_to_arrive(tab)
   tab.click("Skip to the reply")
   expect tab.texts(css(".reading .rude")) == ["greedy,", "thieving,", "never", "stupid"]
@@ -74,7 +83,7 @@ test "a double click on Skip leaves the reply to be read" {
   set_time_limit(120s)
   tab = open_game()
   tab.click("Fly it")
-  point_at_sheet(tab, 380, 20)
+  dip_the_nose(tab)
   wait_to_arrive(tab)
   wait(1s)
   tab.point_at("Skip to the reply", 30.0, 12.0)
@@ -94,7 +103,7 @@ test "no click or key puts a reply away before it can have been seen" {
   set_time_limit(120s)
   tab = open_game()
   tab.click("Fly it")
-  point_at_sheet(tab, 380, 20)
+  dip_the_nose(tab)
   wait_to_arrive(tab)
   if each(true, false) { tab.press_in("Skip to the reply", "enter") }
   expect becomes_true(15s, () => not reply(tab).is_empty())

@@ -1,12 +1,9 @@
 import test_tabs { BrowserTab, css }
 import ../luck { Luck }
-import ../player { open_game, read_out, reply }
+import ../player { buttons, is_showing, kept_words, open_game, read_out, reply }
 import ../rules/pilot { rude_words }
-import ../storyteller {
-  begin_with, buttons, cake, fly_and_wash, hearts, is_showing, kept_words, shelter_to_the_window,
-  throw, wash,
-}
-import ../twin { KnownRain }
+import ../storyteller { begin_with, cake }
+import ../twin { KnownRain, fly_and_wash, shelter_to_the_window, throw, wash }
 
 with test_tabs, Luck = KnownRain { number: 3 }
 

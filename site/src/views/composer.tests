@@ -1,7 +1,7 @@
 import random
 import test_tabs { css, wait }
 import ../player {
-  is_inside, open_game, point_at_sheet, read_out, reply, tallies, wait_to_arrive, water,
+  dip_the_nose, is_inside, open_game, read_out, reply, tallies, wait_to_arrive, water,
 }
 
 with test_tabs
@@ -16,7 +16,7 @@ test "a note of one's own is flown and answered like the others" {
   tab.click("Fold it")
   expect tallies(tab) == ["1 of 1", "1 of 1"]
   tab.click("Fly it")
-  point_at_sheet(tab, 380, 10)
+  dip_the_nose(tab)
   wait_to_arrive(tab)
   tab.click("Skip to the reply")
   expect read_out(tab) == "Zoë, you lazy, lovely <b>thing</b>" and tab.is_visible("Zoë writes back")
@@ -72,7 +72,7 @@ test "the dialog, the counters, the reading and the reply agree on a denial and 
   tab.click("Fold it")
   expect tallies(tab) == ["2 of 2", "1 of 1"]
   tab.click("Fly it")
-  point_at_sheet(tab, 380, 10)
+  dip_the_nose(tab)
   wait_to_arrive(tab)
   tab.click("Skip to the reply")
   expect read_out(tab) == "This isn't love, you idiots"

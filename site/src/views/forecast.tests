@@ -2,8 +2,8 @@ import test_tabs { BrowserTab, css }
 import ../luck { Luck }
 import ../player { open_game }
 import ../rules/pilot { rude_words }
-import ../storyteller { begin_with, cake, throw, wash }
-import ../twin { KnownRain }
+import ../storyteller { begin_with, cake }
+import ../twin { KnownRain, throw, wash }
 
 with test_tabs, Luck = KnownRain { number: 3 }
 

@@ -1,24 +1,25 @@
 import json
 import test_tabs { BrowserTab, TestColor, css, wait }
 import ../luck { Luck }
-import ../player { is_inside, open_game, open_on_a_phone, read_out, reply, screen_of, water }
+import ../player {
+  dry_paper, endings_found, fly_unsteered, is_inside, is_showing, kept_words, open_game,
+  open_on_a_phone, read_out, reply, screen_of, water,
+}
 import ../rules/archive { finished }
 import ../rules/sheet { Spot }
 import ../rules/story { Chapter }
-import ../storyteller { begin_with, cake, fly_and_wash, fly_unsteered, is_showing, kept_words }
-import ../twin { KnownRain }
+import ../storyteller { begin_with, cake }
+import ../twin { KnownRain, fly_and_wash }
 
 with test_tabs, Luck = KnownRain { number: 3 }
 
-fn endings_found(tab: BrowserTab) -> List<Text> { tab.texts(css(".found")) }
-
 test "a new browser has no letter, and no ending" {
   tab = open_game()
+  expect endings_found(tab) == List.filled(5, "0 of 4 endings")
   tab.click("Letters")
   expect tab.texts(css("dialog h3"))
     == ["The cake", "The trumpet", "The scarf", "The job", "The question"]
   expect tab.count(css(".kept")) == 0 and tab.count(css("p", text: "No letter yet.")) == 5
-  expect endings_found(tab) == List.filled(5, "0 of 4 endings")
 }
 
 // The colors at these places on one of the cake's sheets.
@@ -27,8 +28,6 @@ fn colors_at(tab: BrowserTab, position: Int, spots: [Spot]) -> List<TestColor> {
   scale = tab.bounding_box(canvas).width / 760.0
   spots.map(spot => tab.color_at(canvas, F64(spot.x) * scale, F64(spot.y) * scale))
 }
-
-const dry_paper = TestColor { r: 251, g: 245, b: 230, a: 255 }
 
 test "a story is kept mark for mark, until its first letter arrives again" {
   set_time_limit(300s)
@@ -75,8 +74,8 @@ test "a story is kept mark for mark, until its first letter arrives again" {
   tab.reload()
   tab.click("The cake, 3 of 3 hearts")
   expect is_showing(tab, cake(:sore))
-  tab.click("Letters")
   expect endings_found(tab)[..2] == ["2 of 4 endings", "0 of 4 endings"]
+  tab.click("Letters")
   expect tab.texts(css(".ending h3")) == ["The sermon", "The rent"]
   expect tab.has_text(css(".ending"), "payable in sponge") and tab.count(css(".kept .won")) == 0
 }
@@ -113,8 +112,9 @@ test "fifteen letters fit a small phone, and the last can be flown again" {
   set_time_limit(120s)
   tab = open_on_a_phone(320, 568)
   tab.store(:unsent, "letters", json.encode(finished(stories.all)))
+  expect endings_found(tab) == List.filled(5, "1 of 4 endings")
   tab.tap("Letters")
-  expect tab.count(css(".kept")) == 15 and endings_found(tab) == List.filled(5, "1 of 4 endings")
+  expect tab.count(css(".kept")) == 15
   expect not tab.overflows_horizontally(css("html, dialog, dialog section, .kept"))
   tab.focus("Fly again: Third letter to Robin")
   for target in [css("dialog"), "Close", "Fly again: Third letter to Robin"] {
