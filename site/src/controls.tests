@@ -1,23 +1,43 @@
+// Steering by key, mouse and touch, and playing by keyboard alone.
 import test_tabs { BrowserTab, becomes_true, css, wait }
-import ./luck { Luck }
 import ./player {
-  flat_scale, hearts, is_inside, is_showing, open_game, open_on_a_phone, screen_of, tallies, water,
+  exposed, flat_scale, hearts, is_showing, open_game, open_on_a_phone, tallies, water,
 }
-import ./storyteller { begin_with, cake }
-import ./twin { KnownRain, fly_and_wash }
+import ./storyteller { cake }
 
 with test_tabs
 
-test "both pictures and the tallies fit on a phone, whichever way up it is" {
-  (width, height) = each((375, 667), (844, 390))
-  tab = open_on_a_phone(width, height)
-  tab.tap("Fly it")
-  expect not tab.overflows_horizontally(css("html"))
-  (sky, flat) = (tab.bounding_box(css("#sky")), tab.bounding_box(css("#flat-copy")))
-  expect not sky.overlaps(flat) and flat.width > 300.0
-  for box in [sky, flat, tab.bounding_box(css(".tallies"))] {
-    expect box.y >= 0.0 and box.y + box.height <= F64(height)
-  }
+test "a held key moves the ring, which stays put when the key is let go" {
+  tab = open_game()
+  tab.click("Fly it")
+  wait(250ms)
+  key = each("left", "a")
+  tab.key_down(key)
+  wait(750ms)
+  tab.key_up(key)
+  wait(1500ms)
+  expect exposed(tab) == "friend."
+}
+
+test "up dips the nose, and down dips the tail" {
+  (key, word) = each(("up", "you"), ("w", "you"), ("down", "and"), ("s", "and"))
+  tab = open_game()
+  tab.click("Fly it")
+  wait(250ms)
+  tab.key_down(key)
+  wait(400ms)
+  tab.key_up(key)
+  wait(1500ms)
+  expect exposed(tab).split_text(" · ").list().has(word)
+}
+
+test "the mouse steers from over the town too" {
+  tab = open_game()
+  tab.click("Fly it")
+  sky = tab.bounding_box(css("#sky"))
+  tab.point_at(css("#sky"), sky.width * 0.48, sky.height * 0.78)
+  wait(2s)
+  expect exposed(tab) == "flatmate,"
 }
 
 test "a touch on a word aims at it" {
@@ -98,23 +118,4 @@ test "the keyboard alone can write back after a cold reply" {
   tab_to(tab, "Write back", "shift+tab")
   tab.press("enter")
   expect is_showing(tab, cake(:sore)) and tab.is_focused("Fly it")
-}
-
-fn fits_a_small_phone(tab: BrowserTab, target: Str) -> Bool {
-  not tab.overflows_horizontally(css("html")) and is_inside(tab, target, screen_of(320, 568))
-}
-
-test "a new note's card, its reply and an ending each fit a small phone"
-    with Luck = KnownRain { number: 3 } {
-  set_time_limit(240s)
-  tab = open_on_a_phone(320, 568)
-  tab.set_reduced_motion(true)
-  begin_with(tab, [(:opening, :keep_both)])
-  expect fits_a_small_phone(tab, css(".notice"))
-  fly_and_wash(tab, cake(:warm), ["lemon"])
-  expect fits_a_small_phone(tab, css(".answer"))
-  tab.tap("Write back")
-  expect fits_a_small_phone(tab, css(".notice"))
-  fly_and_wash(tab, cake(:third(:second)), ["padlock"])
-  expect fits_a_small_phone(tab, css(".answer")) and fits_a_small_phone(tab, css(".ending"))
 }

@@ -1,15 +1,62 @@
-// Where each letter leads, on the page.
-import test_tabs
+// Starting and pausing a flight, and where each letter leads.
+import test_tabs { wait }
 import ./luck { Luck }
 import ./player {
-  buttons, dip_the_nose, fly_unsteered, hearts, is_showing, kept_words, open_game, read_out, reply,
-  wait_for_the_reply,
+  buttons, dip_the_nose, dry_paper, exposed, flat_color, fly_unsteered, hearts, is_showing,
+  kept_words, open_game, point_at_sheet, read_out, reply, tallies, wait_for_the_reply, water,
 }
 import ./rules/correspondence { Flying }
 import ./storyteller { begin_with, cake }
 import ./twin { KnownRain, fly_and_wash, throw_note }
 
 with test_tabs, Luck = KnownRain { number: 3 }
+
+test "nothing moves or gets wet until the flight starts" {
+  tab = open_game()
+  point_at_sheet(tab, 500, 532)
+  wait(5s)
+  expect exposed(tab) == "will · never"
+  expect tallies(tab) == ["4 of 4", "5 of 5"] and water(tab) == ["0 drops", "0 drops"]
+  expect flat_color(tab, 372, 404).r < 245 and flat_color(tab, 200, 685) == dry_paper
+}
+
+test "a pause stops the rain, and pointing meanwhile doesn't move the stick" {
+  tab = open_game()
+  tab.click("Fly it")
+  point_at_sheet(tab, 465, 308)
+  wait(4s)
+  tab.press("escape")
+  before = water(tab)
+  point_at_sheet(tab, 200, 532)
+  wait(3s)
+  expect water(tab) == before and before != ["0 drops", "0 drops"]
+  tab.click("Fly on")
+  wait(5s)
+  expect water(tab) == ["0 drops", "30 drops"]
+}
+
+test "leaving the tab pauses the game, and lets go of the keys" {
+  tab = open_game()
+  tab.click("Fly it")
+  tab.key_down("left")
+  tab.hide()
+  tab.show()
+  tab.click("Fly on")
+  wait(2s)
+  expect exposed(tab) == "will · never"
+}
+
+test "starting again gives a dry letter and a level plane" {
+  tab = open_game()
+  tab.click("Fly it")
+  point_at_sheet(tab, 465, 308)
+  wait(5s)
+  tab.press("p")
+  tab.click("Start again")
+  wait(1s)
+  expect tallies(tab) == ["4 of 4", "5 of 5"] and water(tab) == ["0 drops", "0 drops"]
+  expect exposed(tab) == "will · never"
+}
 
 test "three hearts lead to the warm note, and lemon to its third" {
   set_time_limit(240s)

@@ -80,6 +80,13 @@ test "a damaged save doesn't stop play, and damaged letters lose no ending" {
   expect kept_words(tab).size == 1 and is_showing(tab, cake(:sore))
 }
 
+test "saved hearts that make no sense are ignored" {
+  tab = open_game()
+  tab.store(:local, "progress", `{"best": {"The cake": 9}}`)
+  tab.reload()
+  expect story_hearts(tab) == [0, 0, 0, 0, 0]
+}
+
 test "an ending that only the letters have is saved before they're replaced" {
   set_time_limit(120s)
   tab = open_game()

@@ -1,4 +1,4 @@
-import test_tabs { BrowserTab, css }
+import test_tabs { BrowserTab, css, wait }
 import ../luck { Luck }
 import ../player { open_game }
 import ../rules/pilot { rude_words }
@@ -6,6 +6,27 @@ import ../storyteller { begin_with, cake }
 import ../twin { KnownRain, throw, wash }
 
 with test_tabs, Luck = KnownRain { number: 3 }
+
+test "the forecast shows the showers, and where the plane is among them" {
+  tab = open_game()
+  tab.click("Fly it")
+  wait(1s)
+  expect tab.texts(css(".forecast p")) == ["Drizzle ahead"]
+
+  // The route is 274 m, and its last shower runs from 194 m to 239 m.
+  route = tab.bounding_box(css(".route"))
+  shower = tab.bounding_box(css(".rain.shower"))
+  expect tab.count(css(".rain.drizzle")) == 2
+  expect ((shower.x - route.x) / route.width).is_near(194.0 / 274.0, 0.005)
+  expect (shower.width / route.width).is_near(45.0 / 274.0, 0.005)
+
+  wait(4s)
+  expect tab.texts(css(".forecast p")) == ["Drizzle"]
+  plane = tab.bounding_box(css(".route .plane"))
+  expect ((plane.x + plane.width / 2.0 - route.x) / route.width).is_near(49.0 / 274.0, 0.01)
+  tab.click("Pause")
+  expect tab.is_visible("The rain can wait.")
+}
 
 // What the forecast says after the weather.
 fn advice(tab: BrowserTab) -> Text { tab.texts(css(".forecast p"))[0].cut_text(". ").1 else "" }

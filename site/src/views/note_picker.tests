@@ -39,10 +39,3 @@ test "choosing a note in the middle of a flight puts that flight away" {
   expect tab.is_focused("Fly it")
   expect tallies(tab) == ["8 of 8", "5 of 5"] and water(tab) == ["0 drops", "0 drops"]
 }
-
-test "saved hearts that make no sense are ignored" {
-  tab = open_game()
-  tab.store(:local, "progress", `{"best": {"The cake": 9}}`)
-  tab.reload()
-  expect story_hearts(tab) == [0, 0, 0, 0, 0]
-}
