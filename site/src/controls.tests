@@ -31,6 +31,20 @@ test "up dips the nose, and down dips the tail" {
   expect exposed(tab).split_text(" · ").list().has(word)
 }
 
+test "a key with Alt or Ctrl is left to the browser, but one with Shift isn't" {
+  tab = open_game()
+  tab.click("Fly it")
+  tab.press("alt+p")
+  expect not tab.is_visible("The rain can wait.")
+  for key in ["control", "left"] { tab.key_down(key) }
+  wait(750ms)
+  for key in ["left", "control"] { tab.key_up(key) }
+  wait(1s)
+  expect exposed(tab) == "will · never"
+  tab.press("shift+p")
+  expect tab.is_visible("The rain can wait.")
+}
+
 test "the mouse steers from over the town too" {
   tab = open_game()
   tab.click("Fly it")

@@ -3,7 +3,8 @@ import test_tabs { wait }
 import ./luck { Luck }
 import ./player {
   buttons, dip_the_nose, dry_paper, exposed, flat_color, fly_unsteered, hearts, is_showing,
-  kept_words, open_game, point_at_sheet, read_out, reply, tallies, wait_for_the_reply, water,
+  kept_words, open_game, point_at_sheet, read_out, reply, story_hearts, tallies, wait_for_the_reply,
+  water,
 }
 import ./rules/correspondence { Flying }
 import ./storyteller { begin_with, cake }
@@ -127,4 +128,13 @@ test "a story opens at the note that it's waiting on, or at the start if it's fi
     tab.click("The cake, 0 of 3 hearts")
     expect is_showing(tab, cake(waiting))
   }
+}
+
+test "a tab follows The cake as another tab plays it, unless its own note has been chosen" {
+  set_time_limit(120s)
+  (untouched, chosen, playing) = (open_game(), open_game(), open_game())
+  chosen.click("The cake, 0 of 3 hearts")
+  fly_and_wash(playing, cake(:opening), [])
+  expect is_showing(untouched, cake(:warm)) and is_showing(chosen, cake(:opening))
+  for tab in [untouched, chosen] { expect story_hearts(tab) == [3, 0, 0, 0, 0] }
 }

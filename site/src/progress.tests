@@ -87,6 +87,31 @@ test "saved hearts that make no sense are ignored" {
   expect story_hearts(tab) == [0, 0, 0, 0, 0]
 }
 
+test "a story shows the better of its old hearts and today's, and a letter saves both" {
+  set_time_limit(120s)
+  tab = open_game()
+  tab.store(:local, "progress", `{"best": {"The job": 2, "The scarf": 1}}`)
+  tab.store(:unsent, "hearts", `{"best": {"The job": 1, "The scarf": 3}}`)
+  tab.reload()
+  expect story_hearts(tab) == [0, 0, 3, 2, 0]
+  fly_unsteered(tab)
+  tab.store(:local, "progress", none)
+  tab.reload()
+  expect story_hearts(tab) == [0, 0, 3, 2, 0]
+  expect tab.stored(:unsent, "hearts") == `{"best":{"The job":2,"The scarf":3}}`
+}
+
+test "damage to the hearts' save spares those that a kept letter shows" {
+  set_time_limit(120s)
+  tab = open_game()
+  fly_and_wash(tab, cake(:opening), [])
+  words = read_out(tab)
+  tab.store(:unsent, "hearts", "\{")
+  tab.reload()
+  expect story_hearts(tab) == [3, 0, 0, 0, 0] and kept_words(tab) == [words]
+  expect is_showing(tab, cake(:warm))
+}
+
 test "an ending that only the letters have is saved before they're replaced" {
   set_time_limit(120s)
   tab = open_game()

@@ -1,7 +1,10 @@
 import test_tabs { BrowserTab, css }
 import ../luck { Luck }
 import ../player { buttons, is_showing, kept_words, open_game, read_out, reply }
+import ../rules/correspondence { Flying }
 import ../rules/pilot { rude_words }
+import ../rules/stories/question
+import ../rules/story { Chapter }
 import ../storyteller { begin_with, cake }
 import ../twin { KnownRain, fly_and_wash, shelter_to_the_window, throw, wash }
 
@@ -77,4 +80,19 @@ test "a third note's words have an ending each, which is counted once" {
     expect aside(tab)[0] == title and aside(tab)[2] == "The end. 2 of 4 endings found."
     expect kept_words(tab)[2..] == [read_out(tab)]
   }
+}
+
+test "after the last story's ending, there's only trying again" {
+  set_time_limit(120s)
+  tab = open_game()
+  told: List<(Chapter, Flying)> = [
+    (:opening, :keep_both), (:warm, :keep(:first)), (:third(:first), :keep(:first)),
+  ]
+  begin_with(tab, told, story: question.quarrel)
+  tab.click("Letters")
+  tab.click("Fly again: Third letter to Robin")
+  fly_and_wash(tab, question.quarrel.note(:third(:first)), ["limerick"])
+  expect reply(tab).has("A whisper. Then I shall have to stand very close.")
+  expect aside(tab)[0] == "Four words" and aside(tab)[2] == "The end. 2 of 4 endings found."
+  expect buttons(tab) == ["Try again"] and tab.is_focused("Try again")
 }

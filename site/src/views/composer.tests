@@ -1,8 +1,12 @@
 import random
 import test_tabs { css, wait }
+import ../luck { Luck }
 import ../player {
-  dip_the_nose, is_inside, open_game, read_out, reply, tallies, wait_to_arrive, water,
+  buttons, dip_the_nose, is_inside, kept_words, open_game, read_out, reply, story_hearts, tallies,
+  wait_to_arrive, water,
 }
+import ../storyteller { cake }
+import ../twin { KnownRain, shelter_to_the_window, throw_note, wash }
 
 with test_tabs
 
@@ -22,6 +26,20 @@ test "a note of one's own is flown and answered like the others" {
   expect read_out(tab) == "Zoë, you lazy, lovely <b>thing</b>" and tab.is_visible("Zoë writes back")
   expect reply(tab)[1] == "“Lazy”? I shall remember that."
   expect not tab.is_visible("Next story") and tab.stored_keys(:unsent).is_empty()
+}
+
+test "a note of one's own wins nothing, even if it's a story's note word for word"
+    with Luck = KnownRain { number: 3 } {
+  set_time_limit(120s)
+  tab = open_game()
+  tab.click("Write your own")
+  expect tab.texts(css("dialog dd")) == ["none yet", "none yet"]
+  tab.click("Cancel")
+  var twin = throw_note(tab, cake(:opening).text)
+  wash(tab, edit twin, ["greedy,", "thieving,", "never", "stupid"])
+  shelter_to_the_window(tab, edit twin)
+  expect reply(tab)[0] == "Dearest Jo," and buttons(tab) == ["Try again"]
+  expect story_hearts(tab) == [0, 0, 0, 0, 0] and kept_words(tab).is_empty()
 }
 
 test "a note can't be folded until it has words that fit, and someone to go to" {

@@ -28,6 +28,30 @@ test "the forecast shows the showers, and where the plane is among them" {
   expect tab.is_visible("The rain can wait.")
 }
 
+test "the forecast names each shower, warns of a downpour, and says when the last is past" {
+  set_time_limit(120s)
+  tab = open_game()
+  tab.click("The scarf, 0 of 3 hearts")
+  tab.click("Fly it")
+  var said = List<Text>()
+  while tab.texts(css(".forecast p")) is [outlook] {
+    if said.last() != outlook { said.push(outlook) }
+    wait(500ms)
+  }
+
+  expect said == [
+    "Shower ahead",
+    "Shower",
+    "Downpour ahead! Dip the nose to shelter, or risk it.",
+    "Downpour! Dip the nose to shelter, or risk it.",
+    "Drizzle ahead",
+    "Drizzle",
+    "Shower ahead",
+    "Shower",
+    "Clear skies to Nell's window",
+  ]
+}
+
 // What the forecast says after the weather.
 fn advice(tab: BrowserTab) -> Text { tab.texts(css(".forecast p"))[0].cut_text(". ").1 else "" }
 
