@@ -30,7 +30,7 @@ view Page() {
     class.flying={game.phase == :flying}
     on.mount={await easel.keep_drawing()}
     on.keydown={controls.press_key(event)}
-    on.keyup={game.release_key(event.code)}
+    on.keyup={controls.release_key(event)}
   >
     <header>
       <h1>"A Letter in the Rain"</h1>

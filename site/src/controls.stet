@@ -3,23 +3,36 @@ import browser
 import ./game
 import ./rules/flight { Tilt, stick_limit }
 import ./rules/sheet
+import ./stick
+
+// Keys are known by their place on the keyboard, which Shift and Caps Lock don't change.
+table push_of(key: Str) -> Tilt? {
+  "ArrowLeft" or "KeyA"  => Tilt { roll: -1.0 }
+  "ArrowRight" or "KeyD" => Tilt { roll: 1.0 }
+  "ArrowUp" or "KeyW"    => Tilt { dive: 1.0 }
+  "ArrowDown" or "KeyS"  => Tilt { dive: -1.0 }
+  else                   => none
+}
 
 pub fn press_key(event: KeyEvent) {
   if event.ctrl or event.meta or event.alt { return }
   if event.code is "Escape" | "KeyP" and not event.repeat {
     if game.phase == :flying { game.pause() } else { game.resume() }
-  } else if game.phase == :flying and game.push_of(event.code) is not none {
+  } else if game.phase == :flying and push_of(event.code) is some(push) {
     event.prevent_default()
-    game.hold_key(event.code)
+    stick.hold(event.code, push)
   }
 }
+
+pub fn release_key(event: KeyEvent) { stick.release(event.code) }
 
 // Pointing at a word on the flat copy tilts it toward the rain.
 pub fn point_at_sheet(event: PointerEvent) { expose(event.x, event.y, event.width) }
 
 fn expose(x: F64, y: F64, shown_width: F64) {
+  if game.phase != :flying { return }
   scale = F64(sheet.width) / shown_width
-  game.steer_to(Tilt.exposing(x * scale, y * scale))
+  stick.move_to(Tilt.exposing(x * scale, y * scale))
 }
 
 // A browser hands a touch to any button that's under part of the fingertip. This gives the flat
@@ -54,10 +67,11 @@ fn is_on_the_sheet(x: F64, y: F64) -> Bool {
 
 // A mouse sets the stick by where it is. A finger nudges it, so that it needn't hide the words.
 pub fn point_at_sky(event: PointerEvent) {
+  if game.phase != :flying { return }
   if event.touch {
-    game.steer_by(Tilt { roll: event.dx, dive: -event.dy } * (2.0 * stick_limit / event.width))
+    stick.move_by(Tilt { roll: event.dx, dive: -event.dy } * (2.0 * stick_limit / event.width))
   } else {
     from_center = Tilt { roll: event.x / event.width - 0.5, dive: 0.5 - event.y / event.height }
-    game.steer_to(from_center * (2.0 * stick_limit))
+    stick.move_to(from_center * (2.0 * stick_limit))
   }
 }

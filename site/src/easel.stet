@@ -6,6 +6,7 @@ import ./draw/pen { Pen }
 import ./draw/scene
 import ./draw/wet_patch
 import ./game
+import ./reading
 import ./rules/flight { Flight }
 import ./rules/mood { Mood }
 
@@ -43,7 +44,7 @@ pub fn keep_drawing() {
     paper.lay(pens.surface, pens.ink)
     wet_patch.draw(pens.surface, game.flight)
     flat_copy.draw(pens.flat, pens.surface, game.flight)
-    scene.draw(pens.sky, pens.surface, game.flight, game.note.hour, game.mood)
+    scene.draw(pens.sky, pens.surface, game.flight, game.note.hour, reading.mood)
     await next_change(pens)
   }
 }
@@ -59,7 +60,7 @@ data Sight { flight: Flight, mood: Mood?, sizes: [Int; 3], density: F64, wipes: 
 fn what_shows(pens: Pens) -> Sight {
   Sight {
     flight: game.flight,
-    mood: game.mood,
+    mood: reading.mood,
     sizes: [
       pens.sky.canvas.client_width,
       pens.sky.canvas.client_height,

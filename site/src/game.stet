@@ -1,13 +1,13 @@
-// The state of the game, and the only code that changes it.
+// Which note is on the plane, and how far its flight has got.
 import ./luck { Luck }
 import ./progress
 import ./rules/correspondence { Sent }
 import ./rules/flight { Tilt }
-import ./rules/mood { Mood }
 import ./rules/notes { Note }
 import ./rules/reply { Delivery, deliver }
 import ./rules/stories
 import ./rules/story { Chapter, Sequel, Story }
+import ./stick
 
 pub type Phase = ready | flying | paused | arrived(Delivery)
 
@@ -29,37 +29,13 @@ pub var sequel: Sequel? = none
 // The note is the one that its place says.
 tested claim if @place is some(place) { @note == place.note() }
 
-// How many of the delivered words have been read out. One more than all of them is the pause before
-// the reply.
-pub var words_read = 0
-
-pub live is_answered = @phase is :arrived(delivery) and @words_read > delivery.words.size
-
-pub live mood: Mood? = if @phase is :arrived(delivery) and @is_answered {
-  delivery.reply.mood
-} else {
-  none
-}
-
 // The window shows the words that are on the flat copy, and only once the plane is there.
 tested claim if @phase is :arrived(delivery) {
   @flight.has_arrived() and delivery.words == @flight.letter.survivors()
 }
 
-// The stick stays where it's put, so that a word can be held in the rain.
-var stick = Tilt {}
-
-// Keys are known by their place on the keyboard, which Shift and Caps Lock don't change.
-var held_keys = Set<Text>()
-
-// A held key moves the stick by this much in a second.
-const key_speed = 0.8
-
 // After a stall, the plane doesn't leap ahead by more than this many seconds.
 const longest_frame = 0.25
-
-const time_to_unfold = 600ms
-const time_for_a_word = 240ms
 
 fn Place.note(self) -> Note { @story.note(@chapter) }
 
@@ -95,36 +71,19 @@ fn lay_out(take chosen: Note, take its_place: Place?) {
 pub fn start() {
   @has_begun = true
   @flight = @note.flight(Luck.seed())
-  @stick = Tilt {}
+  stick.move_to(Tilt {})
   @phase = :flying
 }
 
 // A key that's let go in a dialog or another window is never reported, so this lets go of them all.
 pub fn pause() {
-  @held_keys = Set<Text>()
+  stick.release_all()
   if @phase == :flying { @phase = :paused }
 }
 
 pub fn resume() {
   if @phase == :paused { @phase = :flying }
 }
-
-pub fn steer_to(tilt: Tilt) {
-  if @phase == :flying { @stick = tilt.limited() }
-}
-
-pub fn steer_by(change: Tilt) { steer_to(@stick + change) }
-
-pub table push_of(key: Str) -> Tilt? {
-  "ArrowLeft" or "KeyA"  => Tilt { roll: -1.0 }
-  "ArrowRight" or "KeyD" => Tilt { roll: 1.0 }
-  "ArrowUp" or "KeyW"    => Tilt { dive: 1.0 }
-  "ArrowDown" or "KeyS"  => Tilt { dive: -1.0 }
-  else                   => none
-}
-
-pub fn hold_key(key: Str) { @held_keys.add(key) }
-pub fn release_key(key: Str) { @held_keys.swap_remove(key) }
 
 task pause_when_left {
   loop {
@@ -141,11 +100,8 @@ task fly {
     now = await Window.next_frame()
     seconds = min((now - last_frame) / 1000.0, longest_frame)
     last_frame = now
-    for key in @held_keys {
-      if push_of(key) is some(push) { steer_by(push * (key_speed * seconds)) }
-    }
-
-    @flight.advance(seconds, @stick)
+    stick.follow_pushes(seconds)
+    @flight.advance(seconds, stick.tilt)
   }
 
   arrive()
@@ -160,20 +116,5 @@ fn arrive() {
     }
   }
 
-  @words_read = 0
   @phase = :arrived(delivery)
-}
-
-task read_out {
-  run while @phase is :arrived(_) and not @is_answered
-
-  await sleep(time_to_unfold)
-  loop {
-    @words_read += 1
-    await sleep(time_for_a_word)
-  }
-}
-
-pub fn skip_reading() {
-  if @phase is :arrived(delivery) { @words_read = delivery.words.size + 1 }
 }

@@ -3,6 +3,7 @@ import browser
 import random
 import ./draw/rain { gloom_at }
 import ./game
+import ./reading
 import ./rules/tone { count_of }
 import ./voice { Voice }
 
@@ -23,11 +24,7 @@ live loudness = if @is_on and game.phase == :flying {
   0.0
 }
 
-live speech: Text? = if @is_on and game.phase is :arrived(delivery) {
-  delivery.words.join(" ")
-} else {
-  none
-}
+live speech: Text? = if @is_on { reading.delivery?.words.join(" ") } else { none }
 
 pub fn toggle() {
   @is_on = not @is_on

@@ -2,6 +2,7 @@
 import icons { Icon }
 import ../game { Place }
 import ../progress
+import ../reading
 import ../rules/ink { ink_of }
 import ../rules/reply { Delivery, Reply }
 import ../rules/stories
@@ -14,7 +15,7 @@ pub view Arrival(delivery: Delivery) {
       <blockquote>
         if delivery.words.is_empty() { "…" }
         for i, word in delivery.words key i {
-          <span class={ink_of(word, game.note.choice).name} class.unread={i >= game.words_read}>
+          <span class={ink_of(word, game.note.choice).name} class.unread={i >= reading.words_read}>
             {word}
           </span>
           " "
@@ -25,11 +26,11 @@ pub view Arrival(delivery: Delivery) {
           "This letter was saved, but your latest hearts or endings couldn't be saved."
         </p>
       }
-      if not game.is_answered {
-        <button class="small" on.click={game.skip_reading()}>"Skip to the reply"</button>
+      if not reading.is_answered {
+        <button class="small" on.click={reading.skip()}>"Skip to the reply"</button>
       }
     </section>
-    if game.is_answered { <Answer reply={delivery.reply}/> }
+    if reading.is_answered { <Answer reply={delivery.reply}/> }
   </div>
 }
 
