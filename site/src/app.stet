@@ -61,7 +61,7 @@ view Page() {
         :ready => <cards.Briefing key={game.note.text}/>
         :flying => {}
         :paused => <cards.Paused/>
-        :arrived(delivery) => <Arrival delivery={delivery}/>
+        :arrived(delivery, aftermath) => <Arrival delivery={delivery} aftermath={aftermath}/>
       }
     </div>
     <Desk/>

@@ -2,75 +2,60 @@
 import ./luck { Luck }
 import ./progress
 import ./rules/correspondence { Sent }
-import ./rules/flight { Tilt }
+import ./rules/flight { Flight, Tilt }
 import ./rules/notes { Note }
 import ./rules/reply { Delivery, deliver }
-import ./rules/stories
-import ./rules/story { Chapter, Sequel, Story }
+import ./rules/stories/cake
+import ./rules/story { Place, Sequel, Story }
 import ./stick
 
-pub type Phase = ready | flying | paused | arrived(Delivery)
+// A note that can be put on the plane.
+pub type Pick = in_story(Place) | own(Note)
 
-pub data Place { story: Story, chapter: Chapter }
+// What became of a letter that arrived. It's refused if it no longer follows from those kept.
+pub type Aftermath = kept(Story, Sequel) | refused(Story) | no_story
+
+pub type Phase = ready | flying | paused | arrived(Delivery, Aftermath)
 
 pub var phase = Phase.ready
 
+// Until the player chooses a note or throws one, the page keeps to the one that The cake is waiting
+// on. Another tab can change that, and so can the letters' return, a moment after a crash.
+var chosen: Pick? = none
+live pick: Pick = @chosen else :in_story(progress.waiting_place(cake.quarrel))
+
 // Where the note comes in its story. It's none for a note of one's own.
-pub var place: Place? = waiting_place(stories.all[0])
-pub var note: Note = waiting_place(stories.all[0]).note()
-pub var flight = @note.flight(0)
+pub live place: Place? = if @pick is :in_story(place) { place } else { none }
 
-// Whether the player has chosen a note, or thrown the one that the page began with.
-var has_begun = false
+pub live note: Note = match @pick {
+  :in_story(place) => place.note()
+  :own(note) => note
+}
 
-// What the letter at the window leads to. It's none if the letter wasn't kept.
-pub var sequel: Sequel? = none
+// Until it's thrown, the plane is shown at the start of its route.
+var thrown: Flight? = none
+pub live flight: Flight = @thrown else @note.flight(0)
 
 // The note is the one that its place says.
 tested claim if @place is some(place) { @note == place.note() }
 
 // The window shows the words that are on the flat copy, and only once the plane is there.
-tested claim if @phase is :arrived(delivery) {
+tested claim if @phase is :arrived(delivery, _) {
   @flight.has_arrived() and delivery.words == @flight.letter.survivors()
 }
 
 // After a stall, the plane doesn't leap ahead by more than this many seconds.
 const longest_frame = 0.25
 
-fn Place.note(self) -> Note { @story.note(@chapter) }
-
-fn waiting_place(story: Story) -> Place {
-  Place { story, chapter: progress.letters_of(story).next_chapter() }
-}
-
-pub fn choose_story(story: Story) { choose_place(waiting_place(story)) }
-pub fn choose_place(take chosen: Place) { choose(chosen.note(), chosen) }
-pub fn choose_own(take own: Note) { choose(own, none) }
-
-fn choose(take chosen: Note, take its_place: Place?) {
-  @has_begun = true
-  lay_out(chosen, its_place)
-}
-
-// After a crash, the letters only come back a moment after the page has opened.
-task follow_the_first_story {
-  run while not @has_begun
-  restart on waiting_place(stories.all[0])
-
-  waiting = waiting_place(stories.all[0])
-  lay_out(waiting.note(), waiting)
-}
-
-fn lay_out(take chosen: Note, take its_place: Place?) {
-  @place = its_place
-  @note = chosen
-  @flight = @note.flight(0)
+pub fn choose(take wanted: Pick) {
+  @chosen = wanted
+  @thrown = none
   @phase = :ready
 }
 
 pub fn start() {
-  @has_begun = true
-  @flight = @note.flight(Luck.seed())
+  @chosen = @pick
+  @thrown = @note.flight(Luck.seed())
   stick.move_to(Tilt {})
   @phase = :flying
 }
@@ -101,7 +86,7 @@ task fly {
     seconds = min((now - last_frame) / 1000.0, longest_frame)
     last_frame = now
     stick.follow_pushes(seconds)
-    @flight.advance(seconds, stick.tilt)
+    if edit @thrown is some(flight) { flight.advance(seconds, stick.tilt) }
   }
 
   arrive()
@@ -109,12 +94,13 @@ task fly {
 
 fn arrive() {
   delivery = deliver(@flight.letter)
-  @sequel = none
-  if @place is some(Place { story, chapter }) {
-    if progress.keep(story, Sent { chapter, letter: @flight.letter }) {
-      @sequel = story.sequel(chapter, delivery.words)
+  aftermath: Aftermath = match @pick {
+    :own(_) => :no_story
+    :in_story(Place { story, chapter }) => {
+      is_kept = progress.keep(story, Sent { chapter, letter: @flight.letter })
+      if is_kept { :kept(story, story.sequel(chapter, delivery.words)) } else { :refused(story) }
     }
   }
 
-  @phase = :arrived(delivery)
+  @phase = :arrived(delivery, aftermath)
 }

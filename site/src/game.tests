@@ -7,6 +7,7 @@ import ./player {
   water,
 }
 import ./rules/correspondence { Flying }
+import ./rules/story { Chapter }
 import ./storyteller { begin_with, cake }
 import ./twin { KnownRain, fly_and_wash, throw_note }
 
@@ -132,9 +133,9 @@ test "a story opens at the note that it's waiting on, or at the start if it's fi
 
 test "a tab follows The cake as another tab plays it, unless its own note has been chosen" {
   set_time_limit(120s)
-  (untouched, chosen, playing) = (open_game(), open_game(), open_game())
-  chosen.click("The cake, 0 of 3 hearts")
+  (untouched, pressed, playing) = (open_game(), open_game(), open_game())
+  pressed.click("The cake, 0 of 3 hearts")
   fly_and_wash(playing, cake(:opening), [])
-  expect is_showing(untouched, cake(:warm)) and is_showing(chosen, cake(:opening))
-  for tab in [untouched, chosen] { expect story_hearts(tab) == [3, 0, 0, 0, 0] }
+  expect is_showing(untouched, cake(:warm)) and is_showing(pressed, cake(:opening))
+  for tab in [untouched, pressed] { expect story_hearts(tab) == [3, 0, 0, 0, 0] }
 }

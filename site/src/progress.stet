@@ -5,7 +5,7 @@ import ./rules/archive { Archive, Endings }
 import ./rules/correspondence { Correspondence, Sent }
 import ./rules/mood { mood_after }
 import ./rules/stories
-import ./rules/story { Fate, Story, fates }
+import ./rules/story { Fate, Place, Story, fates }
 
 type Hearts = Int where 0 <= it <= 3
 
@@ -31,6 +31,10 @@ pub fn best_for(story: Story) -> Hearts {
 }
 
 pub fn letters_of(story: Story) -> Correspondence { @letters.value.open(story) }
+
+pub fn waiting_place(story: Story) -> Place {
+  Place { story, chapter: letters_of(story).next_chapter() }
+}
 
 // The ending that the letters reach counts too, in case only they could be saved.
 pub fn endings_of(story: Story) -> List<Fate> {

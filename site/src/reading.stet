@@ -6,7 +6,7 @@ import ./rules/reply { Delivery }
 const time_to_unfold = 600ms
 const time_for_a_word = 240ms
 
-pub live delivery: Delivery? = if game.phase is :arrived(delivered) { delivered } else { none }
+pub live delivery: Delivery? = if game.phase is :arrived(delivered, _) { delivered } else { none }
 
 // How many of the delivered words have been read out. One more than all of them is the pause before
 // the reply.

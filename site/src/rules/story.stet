@@ -62,6 +62,11 @@ pub fn Story.ending(self, fate: Fate) -> Ending {
   @thirds[Int(fate.earlier)].endings[Int(fate.later)]
 }
 
+// Where a note comes in the stories.
+pub data Place { story: Story, chapter: Chapter }
+
+pub fn Place.note(self) -> Note { @story.note(@chapter) }
+
 // What a letter leads to.
 pub type Sequel = note(Chapter) | ending(Fate) | waiting(Doubt)
 

@@ -1,14 +1,15 @@
 // What happens at the far window: the letter is read out, and then it's answered.
 import icons { Icon }
-import ../game { Place }
+import ../game { Aftermath }
 import ../progress
 import ../reading
 import ../rules/ink { ink_of }
 import ../rules/reply { Delivery, Reply }
 import ../rules/stories
+import ../rules/story { Place }
 import ./aside { Aside }
 
-pub view Arrival(delivery: Delivery) {
+pub view Arrival(delivery: Delivery, aftermath: Aftermath) {
   <div id="arrival" class="arrival">
     <section class="reading" aria-label="The letter, as it arrived">
       <h2>"{game.note.recipient} reads it out"</h2>
@@ -21,7 +22,7 @@ pub view Arrival(delivery: Delivery) {
           " "
         }
       </blockquote>
-      if game.sequel is not none and progress.has_saved_letters_only {
+      if aftermath is :kept(_, _) and progress.has_saved_letters_only {
         <p class="warning" role="alert">
           "This letter was saved, but your latest hearts or endings couldn't be saved."
         </p>
@@ -30,14 +31,14 @@ pub view Arrival(delivery: Delivery) {
         <button class="small" on.click={reading.skip()}>"Skip to the reply"</button>
       }
     </section>
-    if reading.is_answered { <Answer reply={delivery.reply}/> }
+    if reading.is_answered { <Answer reply={delivery.reply} aftermath={aftermath}/> }
   </div>
 }
 
 // The reply's buttons take the place of Skip, so they wait out any press that was meant for it.
 const time_to_notice = 1s
 
-view Answer(reply: Reply) {
+view Answer(reply: Reply, aftermath: Aftermath) {
   var can_leave = false
 
   task allow_leaving {
@@ -51,7 +52,7 @@ view Answer(reply: Reply) {
   task bring_into_view {
     restart on @can_leave
 
-    if aside.has_aside { Window.scroll_into_view("aside") }
+    if aside.is_needed(aftermath) { Window.scroll_into_view("aside") }
     Window.scroll_into_view("answer")
     Window.scroll_into_view("arrival")
   }
@@ -65,14 +66,16 @@ view Answer(reply: Reply) {
       <Hearts count={reply.mood.hearts}/>
       <b>{reply.mood.verdict}</b>
     </p>
-    if not aside.has_aside {
-      <NextSteps hearts={reply.mood.hearts} can_leave={@can_leave}/>
+    if not aside.is_needed(aftermath) {
+      <NextSteps aftermath={aftermath} hearts={reply.mood.hearts} can_leave={@can_leave}/>
     }
   </section>
 
   // The buttons come last, so that nobody leaves without passing the ending.
-  if aside.has_aside {
-    <Aside><NextSteps hearts={reply.mood.hearts} can_leave={@can_leave}/></Aside>
+  if aside.is_needed(aftermath) {
+    <Aside aftermath={aftermath}>
+      <NextSteps aftermath={aftermath} hearts={reply.mood.hearts} can_leave={@can_leave}/>
+    </Aside>
   }
 }
 
@@ -82,25 +85,25 @@ table Step   | label: Str {
   try_again  | "Try again"
 }
 
-view NextSteps(hearts: Int, can_leave: Bool) {
+view NextSteps(aftermath: Aftermath, hearts: Int, can_leave: Bool) {
   live next_story = if game.place is some(place) { stories.after(place.story) } else { none }
-  live suggested: Step = match game.sequel {
-    some(:note(_)) if hearts >= 2 => :write_back
-    some(:ending(_)) if @next_story is not none => :next_story
+  live suggested: Step = match aftermath {
+    :kept(_, :note(_)) if hearts >= 2 => :write_back
+    :kept(_, :ending(_)) if @next_story is not none => :next_story
     else => :try_again
   }
 
   <footer
     role="group"
     aria-label="What next"
-    aria-describedby={if aside.has_aside { "reply aside-text" } else { "reply" }}
+    aria-describedby={if aside.is_needed(aftermath) { "reply aside-text" } else { "reply" }}
   >
-    if game.place is some(place) and game.sequel is some(:note(chapter)) {
+    if aftermath is :kept(story, :note(chapter)) {
       <StepButton
         step={:write_back}
         suggested={@suggested}
         is_ready={can_leave}
-        on.click={game.choose_place(Place { ..place, chapter })}
+        on.click={game.choose(:in_story(Place { story, chapter }))}
       />
     }
     if @next_story is some(story) {
@@ -108,7 +111,7 @@ view NextSteps(hearts: Int, can_leave: Bool) {
         step={:next_story}
         suggested={@suggested}
         is_ready={can_leave}
-        on.click={game.choose_story(story)}
+        on.click={game.choose(:in_story(progress.waiting_place(story)))}
       />
     }
     <StepButton

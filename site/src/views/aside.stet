@@ -1,33 +1,29 @@
 // What the page says about the story, apart from the reply: its ending, or why it hasn't gone on.
-import ../game
+import ../game { Aftermath }
 import ../progress
 import ../rules/choice { Choice, Doubt }
 import ../rules/story { Ending, fates }
 
 // A letter that leads straight to another needs no word, and nor does a note of one's own.
-pub live has_aside = game.place is not none and game.sequel is not some(:note(_))
+pub fn is_needed(aftermath: Aftermath) -> Bool { aftermath is not :kept(_, :note(_)) | :no_story }
 
-pub view Aside(children: view()) {
-  place = game.place else return
-
+pub view Aside(aftermath: Aftermath, children: view()) {
   <section id="aside" class="aside" aria-label="The story">
     <div id="aside-text">
-      match (game.sequel, game.note.choice) {
-        (some(:ending(fate)), _) => {
-          <Told ending={place.story.ending(fate)}/>
-          <small>
-            "The end. {progress.endings_of(place.story).size} of {fates.size} endings found."
-          </small>
+      match (aftermath, game.note.choice) {
+        (:kept(story, :ending(fate)), _) => {
+          <Told ending={story.ending(fate)}/>
+          <small>"The end. {progress.endings_of(story).size} of {fates.size} endings found."</small>
         }
-        (some(:waiting(doubt)), some(choice)) => {
+        (:kept(_, :waiting(doubt)), some(choice)) => {
           <h3>"The story waits"</h3>
           <p>{reason(doubt, choice)}</p>
         }
-        (none, _) => {
+        (:refused(story), _) => {
           <h3>"This letter wasn't kept"</h3>
           <p>
             "The story has changed, perhaps in another tab, and this letter no longer follows. "
-            "Choose {place.story.title()} to go on from where it is now."
+            "Choose {story.title()} to go on from where it is now."
           </p>
         }
         else => {}

@@ -20,7 +20,7 @@ fn open() {
 fn fold_it() {
   :ready(note) = @draft else return
   @is_open = false
-  game.choose_own(note)
+  game.choose(:own(note))
 }
 
 pub view Composer() {

@@ -3,14 +3,14 @@ import browser
 import icons { Icon }
 import widgets/dialog
 import ../draw/flat_copy
-import ../game { Place }
+import ../game
 import ../progress
 import ../rules/choice { Choice }
 import ../rules/letter { Letter }
 import ../rules/reply { deliver }
 import ../rules/sheet
 import ../rules/stories
-import ../rules/story { Story, fates }
+import ../rules/story { Place, Story, fates }
 import ./arrival { Hearts }
 import ./aside { Told }
 
@@ -23,7 +23,7 @@ fn open() {
 
 fn fly_again(place: Place) {
   @is_open = false
-  game.choose_place(place)
+  game.choose(:in_story(place))
 
   // If that note's card was showing already, the focus would go back to the Letters button.
   Window.focus("fly-it")
@@ -67,7 +67,7 @@ view StorySoFar(story: Story) {
 const ordinals = ["First", "Second", "Third"]
 
 view Kept(place: Place, letter: Letter) {
-  live note = place.story.note(place.chapter)
+  live note = place.note()
   live delivery = deliver(letter)
   live name = "{ordinals[place.chapter.position()]} letter to {@note.recipient}"
 

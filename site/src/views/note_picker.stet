@@ -12,7 +12,7 @@ pub view NotePicker() {
         class="ghost"
         aria-label="{story.title()}, {best} of 3 hearts"
         aria-pressed={story == game.place?.story}
-        on.click={game.choose_story(story)}
+        on.click={game.choose(:in_story(progress.waiting_place(story)))}
       >
         <span class="title">{story.title()}</span>
         <span class="numeral">"{number + 1}"</span>
