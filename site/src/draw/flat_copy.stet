@@ -11,7 +11,7 @@ import ./pen { Pen, circle, fit, line, polygon }
 import ./wet_patch
 
 pub fn draw(pen: Pen, surface: Pen, flight: Flight) {
-  size = fit(pen) else return
+  size = fit(pen, :square) else return
   pen.scale(size.x / F64(width), size.y / F64(height))
   paper.lay(pen, surface)
   for side in [-1, 1] {
@@ -23,10 +23,8 @@ pub fn draw(pen: Pen, surface: Pen, flight: Flight) {
   if flight.exposure() is some(exposure) { point_off_the_edge(pen, exposure.center) }
 }
 
-// A letter that has arrived, on a canvas that has a pixel for each of the sheet's units.
+// A letter that has arrived, on a canvas of the sheet's shape.
 pub fn draw_kept(pen: Pen, letter: Letter, choice: Choice?) {
-  pen.line_cap = :round
-  pen.line_join = :round
   paper.paint(pen, letter, choice)
   for side in [-1, 1] { draw_creases(pen, side) }
 }

@@ -9,29 +9,23 @@ import ../rules/ink { Ink, ink_of }
 import ../rules/layout
 import ../rules/letter { Letter, Word, drops_to_wash }
 import ../rules/sheet { Area, Spot }
-import ./pen { Pen, Pixel, circle, line, scatter }
+import ./pen { Pen, Pixel, circle, line, scatter, set_up }
 
 const pixels_per_unit = 1.75
 const slant = 0.14
 
 pub const paper_color = "#fbf5e6"
 
-// The pen that this returns draws in the sheet's units.
 pub fn new() -> Pen? {
   canvas = document.create_element("canvas")
   canvas.width = F64(sheet.width) * pixels_per_unit
   canvas.height = F64(sheet.height) * pixels_per_unit
-  paper = try canvas.get_context("2d")
-  set_up(paper)
-  canvas.on_contextrestored(_ => set_up(paper))
-  paper
+  canvas.get_context("2d")
 }
 
-// A pen forgets this if the browser's graphics restart.
-fn set_up(paper: Pen) {
-  paper.set_transform(pixels_per_unit, 0, 0, pixels_per_unit, 0, 0)
-  paper.line_cap = :round
-  paper.line_join = :round
+// Sets a pen up to draw in the sheet's units, on a canvas of the sheet's shape.
+pub fn begin(paper: Pen) {
+  set_up(paper, F64(paper.canvas.width) / F64(sheet.width), :round)
 }
 
 pub fn at(spot: Spot) -> Pixel { vec2(F64(spot.x), F64(spot.y)) }
@@ -49,6 +43,7 @@ pub fn lay_part(pen: Pen, paper: Pen, part: Area) {
 }
 
 pub fn paint(paper: Pen, letter: Letter, choice: Choice?) {
+  begin(paper)
   paper.fill_style = paper_color
   paper.fill_rect(0, 0, sheet.width, sheet.height)
   paint_marks(paper, letter, choice)

@@ -7,12 +7,22 @@ import ./light { Color, css }
 pub type Pen = CanvasRenderingContext2D
 pub type Pixel = Vec2<F64>
 
+// The shape of a line's ends and corners.
+pub type Nib = round | square
+
+// Every picture begins with this, so none relies on what its pen was told for an earlier one.
+pub fn set_up(pen: Pen, scale: F64, nib: Nib) {
+  pen.set_transform(scale, 0, 0, scale, 0, 0)
+  pen.line_cap = if nib == :round { :round } else { :butt }
+  pen.line_join = if nib == :round { :round } else { :miter }
+}
+
 // A canvas needs no more than this many pixels to each of the page's to look sharp.
 const greatest_density = 2.0
 
-// Matches a canvas's pixels to its size on the page, and returns that size, in which the pen then
-// draws. It's none while the canvas has no room.
-pub fn fit(pen: Pen) -> Pixel? {
+// Matches a canvas's pixels to its size on the page, and sets the pen up to draw in the page's.
+// Returns that size, or none while the canvas has no room.
+pub fn fit(pen: Pen, nib: Nib) -> Pixel? {
   canvas = pen.canvas
   size = Pixel { x: F64(canvas.client_width), y: F64(canvas.client_height) }
   if size.x == 0.0 or size.y == 0.0 { return none }
@@ -24,7 +34,7 @@ pub fn fit(pen: Pen) -> Pixel? {
     canvas.height = height
   }
 
-  pen.set_transform(density, 0, 0, density, 0, 0)
+  set_up(pen, density, nib)
   size
 }
 

@@ -32,7 +32,6 @@ fn draw_panel(pen: Pen, surface: Pen, pose: Pose, panel: Panel, side: Int) {
   // The line also hides the hairline gap between one panel and the next.
   polygon(pen, edge, "rgb(60 50 84 / {shade(pose, panel, side)})")
   pen.line_width = 1
-  pen.line_join = :round
   pen.stroke_style = "#b9ae98"
   pen.stroke()
 }
@@ -66,7 +65,6 @@ fn shade(pose: Pose, panel: Panel, side: Int) -> F64 {
 }
 
 fn draw_falling_drops(pen: Pen, flight: Flight, pose: Pose) {
-  pen.line_cap = :round
   pen.line_width = 4.0 * pose.scale
   for number in flight.landings.size..flight.drops.size {
     drop = flight.drops[number]

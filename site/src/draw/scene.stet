@@ -17,16 +17,12 @@ import ./sky
 
 // `mood` is the recipient's, once they've read the letter.
 pub fn draw(pen: Pen, surface: Pen, flight: Flight, hour: Hour, mood: Mood?) {
-  size = fit(pen) else return
+  size = fit(pen, :round) else return
   pose = Pose.of(flight, size)
   eye = vec3(2.5 * pose.tilt.roll, flying_height - 1.5 * pose.tilt.dive, flight.distance)
   gloom = rain.gloom_at(flight.route, flight.distance)
   camera = Camera { size, eye, light: Light.at(hour).dimmed(gloom) }
   end = flight.route.length + far_window.setback
-
-  // The pen may have been reset since the last frame.
-  pen.line_cap = :round
-  pen.line_join = :round
 
   sky.draw(pen, camera, gloom)
   rain.draw_clouds(pen, camera, flight.route)

@@ -8,7 +8,10 @@ import ./pen { Pen, circle }
 // A splash lasts for this many meters of flight.
 const splash_length = 3.5
 
-pub fn draw(pen: Pen, flight: Flight) {
+// Draws them over a copy of the painted letter.
+pub fn draw(pen: Pen, ink: Pen, flight: Flight) {
+  paper.begin(pen)
+  paper.lay(pen, ink)
   draw_ring(pen, flight)
   for number, spot in reverse flight.landings {
     age = (flight.distance - flight.drops[number].distance) / splash_length

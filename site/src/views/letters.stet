@@ -2,10 +2,9 @@
 import browser
 import icons { Icon }
 import widgets/dialog
-import ../draw/flat_copy
+import ../easel
 import ../game
 import ../progress
-import ../rules/choice { Choice }
 import ../rules/letter { Letter }
 import ../rules/reply { deliver }
 import ../rules/sheet
@@ -78,7 +77,7 @@ view Kept(place: Place, letter: Letter) {
       height={sheet.height}
       role="img"
       aria-label="The sheet, with {letter.marks.size.with_noun("mark", "marks")} of rain"
-      on.mount={await keep_painted(element, letter, @note.choice)}
+      on.mount={await easel.keep_painted(element, letter, @note.choice)}
     ></canvas>
     <div>
       <h4>{@name}</h4>
@@ -97,13 +96,4 @@ view Kept(place: Place, letter: Letter) {
       </p>
     </div>
   </article>
-}
-
-// A canvas comes back blank when the browser's graphics restart.
-fn keep_painted(canvas: HTMLCanvasElement, letter: Letter, choice: Choice?) {
-  pen = canvas.get_context("2d") else return
-  loop {
-    flat_copy.draw_kept(pen, letter, choice)
-    _ = await canvas.next_contextrestored()
-  }
 }
