@@ -1,34 +1,17 @@
 // What the browser keeps between visits: the hearts, the letters and the endings.
-import json { Json }
 import storage
-import ./rules/archive { Archive, Endings }
+import ./old_hearts
+import ./rules/archive { Archive }
 import ./rules/correspondence { Correspondence, Sent }
-import ./rules/mood { mood_after }
 import ./rules/stories
-import ./rules/story { Fate, Place, Story, fates }
-
-type Hearts = Int where 0 <= it <= 3
-
-// The most that each story's opening note has won. The keys are the stories' titles.
-data Progress { best: Map<Text, Hearts> = Map() }
-Progress is Json
-
-fn Progress.of(self, story: Story) -> Hearts { @best.get(story.title()) else 0 }
+import ./rules/story { Place, Story }
+import ./rules/winnings { BestHearts, Endings, Won }
 
 // These have a slot each, so that damage to the letters can't take the rest with it. Their area is
 // the one that outlasts a browser that's killed.
 live letters = storage.slot("letters", Archive(), area: :unsent)
-live hearts = storage.slot("hearts", Progress {}, area: :unsent)
+live hearts = storage.slot("hearts", BestHearts(), area: :unsent)
 live endings = storage.slot("endings", Endings(), area: :unsent)
-
-// Earlier releases saved the hearts here.
-live old_hearts = storage.slot("progress", Progress {})
-
-// The hearts that the first letter earned count too, in case only it was saved.
-pub fn best_for(story: Story) -> Hearts {
-  earned = letters_of(story).letters.first().map(it => mood_after(it.letter.survivors()).hearts)
-  max(earned else 0, max(@hearts.value.of(story), @old_hearts.value.of(story)))
-}
 
 pub fn letters_of(story: Story) -> Correspondence { @letters.value.open(story) }
 
@@ -36,10 +19,8 @@ pub fn waiting_place(story: Story) -> Place {
   Place { story, chapter: letters_of(story).next_chapter() }
 }
 
-// The ending that the letters reach counts too, in case only they could be saved.
-pub fn endings_of(story: Story) -> List<Fate> {
-  reached = letters_of(story).fate()
-  fates.filter(fate => fate == reached or @endings.value.has(story, fate))
+pub fn won_in(story: Story) -> Won {
+  Won.of(letters_of(story), old_hearts.added_to(@hearts.value), @endings.value)
 }
 
 // Returns false if the letter doesn't follow from those in the newest save.
@@ -53,16 +34,17 @@ pub fn keep(story: Story, sent: Sent) -> Bool {
 
 // This saves everything each time, since a slot also holds what it has failed to save.
 fn save_winnings() {
-  won = stories.all.map(story => (story, best_for(story))).filter(((_, best)) => best > 0)
-  if not won.is_empty() {
-    @hearts.change(
-      it => for (story, best) in won { it.best[story.title()] = max(best, it.of(story)) }
-    )
+  all_won = stories.all.map(story => won_in(story))
+  if all_won.any(won => won.hearts > 0) {
+    @hearts.change(it => for won in all_won { it.add(won.story, won.hearts) })
   }
 
-  found = stories.all.flat_map(story => endings_of(story).map(fate => (story, fate)))
-  if not found.is_empty() {
-    @endings.change(it => for (story, fate) in found { it.add(story, fate) })
+  if all_won.any(won => not won.endings.is_empty()) {
+    @endings.change(
+      it => for won in all_won {
+        for fate in won.endings { it.add(won.story, fate) }
+      }
+    )
   }
 }
 

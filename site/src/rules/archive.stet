@@ -1,10 +1,10 @@
-// The letters and the endings, in the form in which they're saved. A save may have been damaged, so
-// its letters are only believed once they've been played out again.
+// The letters, in the form in which they're saved. A save may have been damaged, so its
+// letters are only believed once they've been played out again.
 import json { Json }
 import ./correspondence { Correspondence, Sent }
 import ./letter { words_of }
 import ./sheet { Spot }
-import ./story { Chapter, Fate, Story }
+import ./story { Chapter, Story }
 
 // The words follow from the marks, and are saved to show whether they still do.
 pub type SavedLetter { chapter: Chapter, marks: List<(Int, Int)>, words: List<Text> }
@@ -70,24 +70,4 @@ pub fn Archive.keep(edit self, story: Story, sent: Sent) -> Bool {
   if not kept.keep(sent) { return false }
   @stories[story.title()] = kept.letters.map(it => SavedLetter.of(it))
   true
-}
-
-// The endings that have been found, each with its story's title.
-pub type Endings { found: Set<(Text, Fate)> = Set() }
-  // None is ever lost.
-  claim every method {
-    every ending in old @found { @found.has(ending) }
-  }
-
-pub Endings is Json
-
-pub fn Endings.new() -> Endings { Endings {} }
-
-pub fn Endings.has(self, story: Story, fate: Fate) -> Bool { @found.has((story.title(), fate)) }
-
-pub fn Endings.add(edit self, story: Story, fate: Fate) {
-  claim @has(story, fate)
-  claim every ending in @found { ending == (story.title(), fate) or (old @found).has(ending) }
-
-  @found.add((story.title(), fate))
 }

@@ -2,7 +2,6 @@ import ./correspondence { Flying, sent_as }
 import ./flight { Tilt }
 import ./pilot { careful_stick, flown }
 import ./stories
-import ./story { fates }
 
 // An archive in which each of these stories has been told to its first ending.
 pub fn finished(told: [Story]) -> Archive {
@@ -90,12 +89,4 @@ test "whatever a save holds, the story can go on" (letters: List<SavedLetter>) {
   var archive = Archive()
   archive.stories["The cake"] = letters
   expect archive.keep(cake, sent_as(cake, archive.open(cake).next_chapter(), :dry))
-}
-
-test "an ending is found for its own story alone" {
-  var endings = Endings()
-  endings.add(stories.all[1], fates[2])
-  endings = json.decode<Endings>(json.encode(endings))
-  expect fates.filter(fate => endings.has(stories.all[1], fate)) == [fates[2]]
-  expect not fates.any(fate => endings.has(stories.all[0], fate))
 }

@@ -13,7 +13,9 @@ pub view Aside(aftermath: Aftermath, children: view()) {
       match (aftermath, game.note.choice) {
         (:kept(story, :ending(fate)), _) => {
           <Told ending={story.ending(fate)}/>
-          <small>"The end. {progress.endings_of(story).size} of {fates.size} endings found."</small>
+          <small>
+            "The end. {progress.won_in(story).endings.size} of {fates.size} endings found."
+          </small>
         }
         (:kept(_, :waiting(doubt)), some(choice)) => {
           <h3>"The story waits"</h3>

@@ -48,7 +48,7 @@ pub view Letters() {
 
 view StorySoFar(story: Story) {
   live letters = progress.letters_of(story).letters
-  live found = progress.endings_of(story)
+  live found = progress.won_in(story).endings
 
   <section aria-label={story.title()}>
     <hgroup>

@@ -7,7 +7,7 @@ import ./arrival { Hearts }
 pub view NotePicker() {
   <nav aria-label="Stories">
     for number, story in stories.all key number {
-      best = progress.best_for(story)
+      best = progress.won_in(story).hearts
       <button
         class="ghost"
         aria-label="{story.title()}, {best} of 3 hearts"
