@@ -14,7 +14,7 @@ import ./views/composer { Composer }
 import ./views/desk { Desk }
 import ./views/forecast { Forecast }
 import ./views/letters { Letters }
-import ./views/note_picker { NotePicker }
+import ./views/story_picker { StoryPicker }
 import ./voice { BrowserVoice, Voice }
 
 with Luck = Chance {}, Voice = BrowserVoice {}
@@ -34,7 +34,7 @@ view Page() {
   >
     <header>
       <h1>"A Letter in the Rain"</h1>
-      <NotePicker/>
+      <StoryPicker/>
       <Letters/>
       <Composer/>
       <button

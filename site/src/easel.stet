@@ -12,7 +12,7 @@ import ./rules/choice { Choice }
 import ./rules/flight { Flight }
 import ./rules/letter { Letter }
 import ./rules/mood { Mood }
-import ./rules/notes { Hour }
+import ./rules/note { Hour }
 
 // `ink` has the letter and its marks. `surface` is that with the ring and the splashes on top, and
 // both of the pictures are cut from it.

@@ -3,8 +3,8 @@ import vectors { vec2 }
 import ./draw/pose { Pose }
 import ./player { dry_paper, flat_color, open_game, point_at_sheet, tallies, water }
 import ./rules/flight { Tilt }
-import ./rules/notes
 import ./rules/sheet { Spot }
+import ./rules/stories/cake
 
 with test_tabs
 
@@ -23,7 +23,7 @@ test "a wet patch is in the same place on the plane and on the flat copy" {
   wait(500ms)
 
   // The same flight is flown here, to learn how the plane is tilted.
-  var twin = notes.all[0].flight(0)
+  var twin = cake.quarrel.note(:opening).flight(0)
   while twin.letter.marks.size < 30 { twin.advance(0.25, Tilt.exposing(170.0, 660.0)) }
   twin.advance(1.25, Tilt.exposing(520.0, 300.0))
   sky = tab.bounding_box(css("#sky"))

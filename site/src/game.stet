@@ -3,7 +3,7 @@ import ./luck { Luck }
 import ./progress
 import ./rules/correspondence { Sent }
 import ./rules/flight { Flight, Tilt }
-import ./rules/notes { Note }
+import ./rules/note { Note }
 import ./rules/reply { Delivery, deliver }
 import ./rules/stories/cake
 import ./rules/story { Place, Sequel, Story }

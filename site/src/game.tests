@@ -7,6 +7,7 @@ import ./player {
   water,
 }
 import ./rules/correspondence { Flying }
+import ./rules/stories/job
 import ./rules/story { Chapter }
 import ./storyteller { begin_with, cake }
 import ./twin { KnownRain, fly_and_wash, throw_note }
@@ -125,7 +126,7 @@ test "a story opens at the note that it's waiting on, or at the start if it's fi
     begin_with(tab, letters)
     expect is_showing(tab, cake(waiting))
     tab.click("The job, 0 of 3 hearts")
-    expect is_showing(tab, notes.all[3])
+    expect is_showing(tab, job.quarrel.note(:opening))
     tab.click("The cake, 0 of 3 hearts")
     expect is_showing(tab, cake(waiting))
   }

@@ -1,7 +1,7 @@
 // What a player does and sees. A page test starts here, and needs no more unless it has to wash out
 // certain words (twin.tests) or begin partway through a story (storyteller.tests).
 import test_tabs { BoundingBox, BrowserTab, TestColor, becomes_true, css, open_blank_tab, wait }
-import ./rules/notes { Note }
+import ./rules/note { Note }
 import ./rules/sheet { Spot }
 
 // Few frames keep a whole flight quick, and the plane handles the same.

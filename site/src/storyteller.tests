@@ -3,7 +3,7 @@ import json
 import test_tabs { BrowserTab }
 import ./rules/archive { Archive }
 import ./rules/correspondence { Flying, sent_as }
-import ./rules/notes { Note }
+import ./rules/note { Note }
 import ./rules/stories
 import ./rules/story { Chapter, Story }
 

@@ -5,7 +5,7 @@ import test_tabs { BrowserTab, wait }
 import ./luck { Luck }
 import ./player { is_showing, nose, point_at_sheet, wait_for_the_reply, water }
 import ./rules/flight { Flight, Tilt }
-import ./rules/notes { Note }
+import ./rules/note { Note }
 import ./rules/own_note { compose }
 import ./rules/pilot { rude_words }
 import ./rules/sheet { Spot, Wing }

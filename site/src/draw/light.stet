@@ -1,6 +1,6 @@
 // The colors of each time of day.
 import vectors { Vec3, vec3 }
-import ../rules/notes { Hour }
+import ../rules/note { Hour }
 
 // Red, green and blue, each up to 255.
 pub type Color = Vec3<F64>

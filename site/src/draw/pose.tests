@@ -1,4 +1,4 @@
-import ../rules/notes
+import ../rules/stories/cake
 
 fn posed(roll: F64, dive: F64) -> Pose {
   Pose { center: vec2(400.0, 300.0), scale: 0.7, tilt: Tilt { roll, dive } }
@@ -31,7 +31,7 @@ test "both wings show their ink however the plane is tilted" {
 
 test "the whole plane stays in the picture, however the stick is held" {
   size = each(vec2(700.0, 700.0), vec2(1200.0, 500.0), vec2(400.0, 600.0))
-  var flight = notes.all[0].flight(0)
+  var flight = cake.quarrel.note(:opening).flight(0)
   flight.advance(2.0, Tilt { roll: each(-1.25, -0.5, 0.0, 1.25), dive: each(-1.25, 0.0, 1.25) })
   for (x, y) in [(380, 0), (0, 600), (0, 700), (38, 700), (380, 700), (722, 700), (760, 700)] {
     pixel = Pose.of(flight, size).pixel_of(Spot { x, y })

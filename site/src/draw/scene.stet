@@ -3,7 +3,7 @@ import browser
 import vectors { vec3 }
 import ../rules/flight { Flight }
 import ../rules/mood { Mood }
-import ../rules/notes { Hour }
+import ../rules/note { Hour }
 import ./camera { Camera, flying_height }
 import ./canal
 import ./far_window

@@ -49,7 +49,7 @@ pub fn Archive.open(self, story: Story) -> Correspondence {
   claim identical(result.story, story)
 
   var kept = Correspondence(story)
-  for i, saved in @stories.get(story.title()) else [] {
+  for i, saved in @stories.get(story.title) else [] {
     sent = saved.restore(story) else break
     if sent.chapter.position() != i or not kept.keep(sent) { break }
   }
@@ -63,11 +63,11 @@ pub fn Archive.keep(edit self, story: Story, sent: Sent) -> Bool {
   claim result == (is_its_note and (old self).open(story).leads_to(sent.chapter))
   claim result or identical(self, old self)
   claim every title, letters in old @stories {
-    title == story.title() or @stories.get(title) == letters
+    title == story.title or @stories.get(title) == letters
   }
 
   var kept = @open(story)
   if not kept.keep(sent) { return false }
-  @stories[story.title()] = kept.letters.map(it => SavedLetter.of(it))
+  @stories[story.title] = kept.letters.map(it => SavedLetter.of(it))
   true
 }

@@ -2,11 +2,11 @@
 // README.md.
 import ./flight { Flight, Tilt }
 import ./letter { written }
-import ./notes { Note, route_through }
+import ./note { Note }
 import ./reply { deliver }
 import ./sheet { Area, Spot }
 import ./tone { Tone }
-import ./weather { Rain }
+import ./weather { Rain, route_through }
 
 // With so few, a note often repeats a word. Their tones are written out, and not looked up.
 pub table Token | text: Str | tone: Tone {
@@ -66,7 +66,7 @@ test "what arrives is what the rain left, and it's answered as if that were all"
   tokens = draft.map(((token, _)) => token)
   text = draft.map(((token, gap)) => "{token.text}{gap.text}").join("")
   route = route_through([(:drizzle, 30.0), (rain, 30.0)], 0.05)
-  var flight = Note { title: "Drawn", recipient: "Al", text, hour: :dusk, route }.flight(seed)
+  var flight = Note { recipient: "Al", text, hour: :dusk, route }.flight(seed)
 
   // Each aim is at a word, or a little to one side of it.
   while not flight.has_arrived() {

@@ -1,7 +1,8 @@
 // A note that the player writes.
 import unicode
 import ./letter { Letter }
-import ./notes { Note, route_through }
+import ./note { Note }
+import ./weather { route_through }
 
 pub table Flaw | advice: Str {
   unaddressed  | "Say who it's for."
@@ -19,7 +20,7 @@ pub fn compose(recipient: Str, text: Str) -> Draft {
 
   route =
     route_through([(:drizzle, 60.0), (:shower, 50.0), (:drizzle, 60.0), (:shower, 40.0)], 0.05)
-  :ready(Note { title: "Your own", recipient: name, text, hour: :dusk, route })
+  :ready(Note { recipient: name, text, hour: :dusk, route })
 }
 
 expect compose("Al", " \n") == :flawed(:blank)

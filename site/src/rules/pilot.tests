@@ -1,7 +1,7 @@
 // Ways for a test to get a note to the far window.
 import ./flight { Flight, Tilt }
 import ./letter { Letter, Word, wash_out }
-import ./notes { Note }
+import ./note { Note }
 import ./tone { tone_of }
 
 pub fn rude_words(note: Note) -> List<Text> {

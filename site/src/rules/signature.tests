@@ -1,5 +1,5 @@
 import ./letter { words_of }
-import ./notes { Note }
+import ./note { Note }
 import ./stories
 import ./story { Chapter }
 

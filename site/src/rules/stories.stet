@@ -1,6 +1,7 @@
-// The stories, from the easiest to the hardest. A later note has just five kind words, and reads
-// well without its rude words and either of its pair. It has a subject of its own in remarks.stet,
-// and no word whose remark or retort there belongs to another story.
+// The stories, from the easiest to the hardest. Every note has just the five kind words that it
+// takes to be forgiven, and reads well without its rude words. A later note also reads well without
+// either of its pair. It has a subject of its own in remarks.stet, and no word whose remark or
+// retort there belongs to another story.
 import ./stories/cake
 import ./stories/trumpet
 import ./stories/scarf

@@ -1,7 +1,7 @@
 import ./choice { Choice, Side }
 import ./flight { Tilt }
 import ./letter { words_of }
-import ./notes { Note }
+import ./note { Note }
 import ./pilot { careful_stick, flown, washed }
 import ./remarks
 import ./reply { deliver }
@@ -18,6 +18,11 @@ fn later_notes() -> List<(Note, Choice)> {
 }
 
 fn parts_in(text: Str) -> List<Text> { words_of(text).flat_map(word => parts_of(word)) }
+
+test "the titles are the ones that players' saves are kept under" {
+  expect all.map(story => story.title)
+    == ["The cake", "The trumpet", "The scarf", "The job", "The question"]
+}
 
 test "each later note has five kind words, six rude ones or more, and no pair but its own" {
   for (note, choice) in later_notes() {
@@ -56,10 +61,11 @@ test "each later note has a subject of its own, and a retort for every rude word
 }
 
 test "no word of an opening note has a choice or a later note's remark" {
-  expect all.map(story => story.note(:opening)) == notes.all
-  expect notes.all.flat_map(note => subjects_in(note.text)).join(" ")
+  openings = all.map(story => story.note(:opening))
+  expect openings.all(note => note.choice is none)
+  expect openings.flat_map(note => subjects_in(note.text)).join(" ")
     == "cake sunday trumpet tonight scarf home job monday poems marry"
-  for note in notes.all {
+  for note in openings {
     for choice in Choice.all { expect choice.mention_in(words_of(note.text)) == :neither }
   }
 }

@@ -2,7 +2,7 @@
 import json { Json }
 import ./choice { Choice, Doubt, Side }
 import ./mood { mood_after }
-import ./notes { Hour, Note }
+import ./note { Hour, Note }
 import ./weather { Route }
 
 // A story's five notes. A third is known by the word that settled the second.
@@ -27,27 +27,36 @@ pub const fates: List<Fate> =
 
 pub data Ending { title: Text, text: Text }
 
+pub data OpeningNote { text: Text, hour: Hour, route: Route }
+
 pub data SecondNotes { warm: Text, sore: Text, choice: Choice, hour: Hour }
 
 // The endings are in the order of the choice's words, and so are a story's third notes.
 pub data ThirdNote { text: Text, choice: Choice, hour: Hour, endings: [Ending; 2] }
 
-// `route` is the later notes', which have more to wash out than the opening note.
-pub data Story { opening: Note, route: Route, second: SecondNotes, thirds: [ThirdNote; 2] }
-
-pub fn Story.title(self) -> Str { @opening.title }
+pub data Story {
+  // This is also the key under which the story's letters, hearts and endings are saved.
+  title: Text,
+  recipient: Text,
+  opening: OpeningNote,
+  // The later notes share a route, and have more to wash out than the opening note.
+  later_route: Route,
+  second: SecondNotes,
+  thirds: [ThirdNote; 2],
+}
 
 pub fn Story.note(self, chapter: Chapter) -> Note {
   claim result.choice == @choice_in(chapter)
 
   (text, hour) = match chapter {
-    :opening => return Note { ..@opening, choice: none }
+    :opening => (@opening.text, @opening.hour)
     :warm => (@second.warm, @second.hour)
     :sore => (@second.sore, @second.hour)
     :third(side) => (@thirds[Int(side)].text, @thirds[Int(side)].hour)
   }
 
-  Note { ..@opening, text, hour, route: @route, choice: @choice_in(chapter) }
+  route = if chapter == :opening { @opening.route } else { @later_route }
+  Note { recipient: @recipient, text, hour, route, choice: @choice_in(chapter) }
 }
 
 fn Story.choice_in(self, chapter: Chapter) -> Choice? {

@@ -34,6 +34,22 @@ fn are_in_order(showers: [Shower], length: F64) -> Bool {
   true
 }
 
+// The plane flies this far before the first shower, between two showers, and after the last.
+const first_dry_stretch = 30.0
+const dry_stretch = 22.0
+const last_dry_stretch = 35.0
+
+// Each shower is given with its length.
+pub fn route_through(showers: [(Rain, F64)], wind: F64) -> Route {
+  var placed = List<Shower>(), start = first_dry_stretch
+  for (rain, length) in showers {
+    placed.push(Shower { rain, start, end: start + length })
+    start += length + dry_stretch
+  }
+
+  Route { length: start - dry_stretch + last_dry_stretch, wind, showers: placed }
+}
+
 // A drop meets the plane at a distance along the route, this far right and down from the middle of
 // the exposed part.
 pub data Drop { distance: F64, right: Int, down: Int }

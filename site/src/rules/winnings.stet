@@ -32,13 +32,13 @@ pub BestHearts is Json
 
 pub fn BestHearts.new() -> BestHearts { BestHearts {} }
 
-pub fn BestHearts.of(self, story: Story) -> Hearts { @best.get(story.title()) else 0 }
+pub fn BestHearts.of(self, story: Story) -> Hearts { @best.get(story.title) else 0 }
 
 pub fn BestHearts.add(edit self, story: Story, hearts: Hearts) {
   claim @of(story) == max(hearts, (old self).of(story))
-  claim every title, best in @best { title == story.title() or (old @best).get(title) == best }
+  claim every title, best in @best { title == story.title or (old @best).get(title) == best }
 
-  if hearts > @of(story) { @best[story.title()] = hearts }
+  if hearts > @of(story) { @best[story.title] = hearts }
 }
 
 // The endings that have been found, each with its story's title.
@@ -52,13 +52,13 @@ pub Endings is Json
 
 pub fn Endings.new() -> Endings { Endings {} }
 
-fn Endings.has(self, story: Story, fate: Fate) -> Bool { @found.has((story.title(), fate)) }
+fn Endings.has(self, story: Story, fate: Fate) -> Bool { @found.has((story.title, fate)) }
 
 pub fn Endings.of(self, story: Story) -> List<Fate> { fates.filter(fate => @has(story, fate)) }
 
 pub fn Endings.add(edit self, story: Story, fate: Fate) {
   claim @has(story, fate)
-  claim every ending in @found { ending == (story.title(), fate) or (old @found).has(ending) }
+  claim every ending in @found { ending == (story.title, fate) or (old @found).has(ending) }
 
-  @found.add((story.title(), fate))
+  @found.add((story.title, fate))
 }

@@ -25,7 +25,7 @@ pub view Aside(aftermath: Aftermath, children: view()) {
           <h3>"This letter wasn't kept"</h3>
           <p>
             "The story has changed, perhaps in another tab, and this letter no longer follows. "
-            "Choose {story.title()} to go on from where it is now."
+            "Choose {story.title} to go on from where it is now."
           </p>
         }
         else => {}

@@ -3,7 +3,7 @@ import icons { Icon }
 import ../game
 import ../rules/choice { Choice }
 import ../rules/flight { Flight }
-import ../rules/notes { Note }
+import ../rules/note { Note }
 import ../rules/tone { count_of }
 
 pub view Forecast() {

@@ -50,9 +50,9 @@ view StorySoFar(story: Story) {
   live letters = progress.letters_of(story).letters
   live found = progress.won_in(story).endings
 
-  <section aria-label={story.title()}>
+  <section aria-label={story.title}>
     <hgroup>
-      <h3>{story.title()}</h3>
+      <h3>{story.title}</h3>
       <p class="found">"{@found.size} of {fates.size} endings"</p>
     </hgroup>
     if @letters.is_empty() { <p class="muted">"No letter yet."</p> }

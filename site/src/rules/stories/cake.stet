@@ -1,10 +1,19 @@
 // Jo and Sam share a kitchen.
-import ../notes { route_through }
-import ../story { Ending, SecondNotes, Story, ThirdNote }
+import ../story { Ending, OpeningNote, SecondNotes, Story, ThirdNote }
+import ../weather { route_through }
 
 pub const quarrel = Story {
-  opening: notes.all[0],
-  route: route_through(
+  // Players' saves are kept under this title, so changing it loses them.
+  title: "The cake",
+  recipient: "Sam",
+  opening: OpeningNote {
+    text: "Dear Sam, you ate my cake, you greedy, thieving, wonderful friend. I will never forgive "
+      + "you. Bring your stupid face round on Sunday, and I shall bake you another. Love, your "
+      + "hungry flatmate, Jo",
+    hour: :sunset,
+    route: route_through([(:drizzle, 60.0), (:drizzle, 60.0), (:shower, 45.0)], 0.02),
+  },
+  later_route: route_through(
     [(:drizzle, 60.0), (:drizzle, 60.0), (:shower, 45.0), (:drizzle, 55.0)],
     0.03,
   ),

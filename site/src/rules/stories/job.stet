@@ -1,10 +1,22 @@
 // Desk Nine works for Ms Vane.
-import ../notes { route_through }
-import ../story { Ending, SecondNotes, Story, ThirdNote }
+import ../story { Ending, OpeningNote, SecondNotes, Story, ThirdNote }
+import ../weather { route_through }
 
 pub const quarrel = Story {
-  opening: notes.all[3],
-  route: route_through(
+  // Players' saves are kept under this title, so changing it loses them.
+  title: "The job",
+  recipient: "Ms Vane",
+  opening: OpeningNote {
+    text: "Ms Vane, you are a petty, clueless, brilliant boss, and I cannot enjoy this miserable "
+      + "job. I rarely admire your idiotic ideas. Do not expect me on Monday, happy as ever. Rot. "
+      + "Warmly, Desk Nine",
+    hour: :night,
+    route: route_through(
+      [(:drizzle, 60.0), (:downpour, 20.0), (:shower, 50.0), (:drizzle, 55.0)],
+      0.09,
+    ),
+  },
+  later_route: route_through(
     [(:drizzle, 60.0), (:shower, 50.0), (:downpour, 20.0), (:drizzle, 60.0), (:shower, 40.0)],
     0.09,
   ),

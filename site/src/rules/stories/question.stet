@@ -1,10 +1,22 @@
 // Robin has asked Ash a question.
-import ../notes { route_through }
-import ../story { Ending, SecondNotes, Story, ThirdNote }
+import ../story { Ending, OpeningNote, SecondNotes, Story, ThirdNote }
+import ../weather { route_through }
 
 pub const quarrel = Story {
-  opening: notes.all[4],
-  route: route_through(
+  // Players' saves are kept under this title, so changing it loses them.
+  title: "The question",
+  recipient: "Robin",
+  opening: OpeningNote {
+    text: "Robin, you vain, cowardly, gorgeous thing. Turnip! I never loved our walks. Your "
+      + "dreadful poems bring me no joy. You asked a ridiculous question, and I will not marry "
+      + "you. Idiot. Kisses, Ash",
+    hour: :dawn,
+    route: route_through(
+      [(:downpour, 18.0), (:drizzle, 60.0), (:shower, 45.0), (:downpour, 20.0), (:shower, 40.0)],
+      0.11,
+    ),
+  },
+  later_route: route_through(
     [
       (:downpour, 18.0), (:drizzle, 60.0), (:shower, 45.0), (:downpour, 20.0), (:drizzle, 60.0),
       (:shower, 40.0),

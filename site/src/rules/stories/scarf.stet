@@ -1,10 +1,22 @@
 // Bea and Nell are sisters.
-import ../notes { route_through }
-import ../story { Ending, SecondNotes, Story, ThirdNote }
+import ../story { Ending, OpeningNote, SecondNotes, Story, ThirdNote }
+import ../weather { route_through }
 
 pub const quarrel = Story {
-  opening: notes.all[2],
-  route: route_through(
+  // Players' saves are kept under this title, so changing it loses them.
+  title: "The scarf",
+  recipient: "Nell",
+  opening: OpeningNote {
+    text: "Nell, you spoiled, selfish darling, keep my wretched scarf. It looks horribly lovely on "
+      + "you. I am not proud to be your sister, and I never miss your smug laugh. Come home soon. "
+      + "Hugs, Bea",
+    hour: :afternoon,
+    route: route_through(
+      [(:shower, 45.0), (:downpour, 18.0), (:drizzle, 60.0), (:shower, 40.0)],
+      0.07,
+    ),
+  },
+  later_route: route_through(
     [(:shower, 45.0), (:drizzle, 60.0), (:downpour, 18.0), (:drizzle, 60.0), (:shower, 40.0)],
     0.07,
   ),

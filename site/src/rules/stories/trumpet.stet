@@ -1,10 +1,19 @@
 // Flat 4 shares a wall with Mr Pike.
-import ../notes { route_through }
-import ../story { Ending, SecondNotes, Story, ThirdNote }
+import ../story { Ending, OpeningNote, SecondNotes, Story, ThirdNote }
+import ../weather { route_through }
 
 pub const quarrel = Story {
-  opening: notes.all[1],
-  route: route_through(
+  // Players' saves are kept under this title, so changing it loses them.
+  title: "The trumpet",
+  recipient: "Mr Pike",
+  opening: OpeningNote {
+    text: "Mr Pike, your ghastly trumpet is hardly the sweetest sound on our street. Please don't "
+      + "play it tonight. You are a pompous, tuneless, gifted man and I am not glad to live next "
+      + "door. Thanks, Flat 4",
+    hour: :dusk,
+    route: route_through([(:drizzle, 60.0), (:shower, 50.0), (:shower, 50.0)], 0.05),
+  },
+  later_route: route_through(
     [(:drizzle, 60.0), (:shower, 50.0), (:drizzle, 60.0), (:shower, 45.0)],
     0.05,
   ),

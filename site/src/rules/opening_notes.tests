@@ -1,19 +1,24 @@
+// The notes that open the stories. stories.tests has the later ones.
 import codec
 import random
 import sha256
-import ./flight { Tilt }
-import ./pilot { careful_stick, flown }
+import ./flight { Flight, Tilt }
 import ./letter { words_of }
 import ./mood { kind_enough }
+import ./note { Note }
+import ./pilot { careful_stick, flown }
 import ./reply { Reply, deliver, reply_for }
+import ./stories
 import ./tone { Tone, noticed, tone_of }
+
+const openings: List<Note> = stories.all.map(story => story.note(:opening))
 
 fn polite(note: Note) -> Text {
   note.flight(0).letter.original.filter(word => tone_of(word) != :rude).join(" ")
 }
 
 test "each note reads well without its rude words" {
-  expect all.map(note => polite(note)) == [
+  expect openings.map(note => polite(note)) == [
     "Dear Sam, you ate my cake, you wonderful friend. I will forgive you. Bring your face round "
       + "on Sunday, and I shall bake you another. Love, your hungry flatmate, Jo",
     "Mr Pike, your trumpet is the sweetest sound on our street. Please play it tonight. You are a "
@@ -28,13 +33,13 @@ test "each note reads well without its rude words" {
 }
 
 test "being forgiven takes every one of a note's kind words" {
-  for note in all {
+  for note in openings {
     expect note.flight(0).letter.original.count(word => tone_of(word) == :kind) == kind_enough
   }
 }
 
 fn noticed_in_each(tone: Tone) -> List<Text> {
-  all.map(note => noticed(tone, words_of(note.text)).join(" "))
+  openings.map(note => noticed(tone, words_of(note.text)).join(" "))
 }
 
 test "each note has just the rude and kind words that it was written with" {
@@ -61,7 +66,7 @@ fn remarks_on(text: Str) -> List<Text> {
 }
 
 test "each note has a reply of its own, both dry and washed clean" {
-  expect all.flat_map(note => remarks_on(note.text)) == [
+  expect openings.flat_map(note => remarks_on(note.text)) == [
     "“Greedy”? It was one slice. It was a large slice, but it was one.",
     "“Stupid”? It is the only face I have.",
     "“Ghastly”? I have been practicing for nine years.",
@@ -73,7 +78,7 @@ test "each note has a reply of its own, both dry and washed clean" {
     "“Vain”? I showed this to my mirror, and we were both upset.",
     "“Idiot”? This from someone who posts letters out of a window.",
   ]
-  expect all.flat_map(note => remarks_on(polite(note))) == [
+  expect openings.flat_map(note => remarks_on(polite(note))) == [
     "You wrote “dear” and “love”, and I thought you were cross with me.",
     "I am sorry about the cake. It was, for what it's worth, magnificent.",
     "Sunday it is. I'll bring the eggs.",
@@ -97,14 +102,14 @@ fn hearts_won(note: Note, seed: Int, pilot: fn(Flight) -> Tilt) -> Int {
 }
 
 test "a careful pilot is usually forgiven" {
-  for note in all {
+  for note in openings {
     hearts = List.filled_by(10, seed => hearts_won(note, seed, it => careful_stick(it)))
     expect hearts.count(won => won == 3) >= 6
   }
 }
 
 test "a plane that's left to itself, or kept dry, wins nothing" {
-  for note in all {
+  for note in openings {
     for seed in 0..4 {
       expect hearts_won(note, seed, _ => Tilt {}) == 0
       expect hearts_won(note, seed, _ => Tilt { dive: 1.25 }) == 0
@@ -139,7 +144,8 @@ fn reply_below_greeting(text: Str, name: Str) -> Reply {
 // The digests were taken before there were stories, or greetings.
 test "below any greeting, whatever arrives of an opening note gets the reply that it always has" {
   digests = ["Jo", "Flat 4", "Bea", "Desk Nine", "Ash"].map(name => {
-    note = all.first_where(it => it.text.ends_with(name)) else panic("a note should have the name")
+    note =
+      openings.first_where(it => it.text.ends_with(name)) else panic("a note should have the name")
     replies = abridgments(note).map(text => reply_below_greeting(text, name))
     transcript = replies.map(it => "{it.mood.verdict}: {it.lines.join(" / ")}").join("\n")
     Text(codec.hex(sha256.sha256(transcript)).first_bytes(12))
