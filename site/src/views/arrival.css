@@ -29,12 +29,7 @@ blockquote { margin: 0; padding: 0; border: 0; color: inherit; font: 1.05rem / 1
 .answer h2 { color: #75684c; }
 .answer blockquote { font-style: italic; }
 .answer blockquote p { margin: 0 0 3px; animation: write 0.6s both; }
-.verdict { display: flex; align-items: center; gap: 8px; }
-.verdict .hearts { font-size: 1.35rem; }
-
-.hearts, .hearts span { display: inline-flex; gap: 1px; color: #8f8fa0; }
-.hearts .won { color: #e8505f; }
-.won :global(svg) { fill: currentColor; }
+.answer :global(.hearts) { font-size: 1.35rem; }
 
 @keyframes rise { from { opacity: 0; translate: 0 14px; } }
 @keyframes write { from { clip-path: inset(0 100% 0 0); } to { clip-path: inset(0); } }

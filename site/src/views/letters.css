@@ -17,5 +17,5 @@ canvas { border-radius: 4px; }
 .words { font: 1.05rem / 1.4 var(--font-heading); color: var(--paper); }
 blockquote { margin: 0; padding: 10px 14px; border: 0; border-radius: 3px; background: var(--paper); color: var(--ink); font: italic 1rem / 1.4 var(--font-heading); }
 blockquote p { margin: 0 0 3px; }
-.verdict { display: flex; flex-wrap: wrap; align-items: center; gap: 8px; }
-.verdict button { margin-inline-start: auto; }
+.kept :global(.verdict) { flex-wrap: wrap; }
+.kept button { margin-inline-start: auto; }

@@ -10,8 +10,8 @@ import ../rules/reply { deliver }
 import ../rules/sheet
 import ../rules/stories
 import ../rules/story { Place, Story, fates }
-import ./arrival { Hearts }
 import ./aside { Told }
+import ./hearts { Verdict }
 
 var is_open = false
 
@@ -87,13 +87,11 @@ view Kept(place: Place, letter: Letter) {
       <blockquote class="light" aria-label="The reply">
         for i, line in @delivery.reply.lines key i { <p>{line}</p> }
       </blockquote>
-      <p class="verdict">
-        <Hearts count={@delivery.reply.mood.hearts}/>
-        <b>{@delivery.reply.mood.verdict}</b>
+      <Verdict mood={@delivery.reply.mood}>
         <button class="small" aria-label="Fly again: {@name}" on.click={fly_again(place)}>
           "Fly again"
         </button>
-      </p>
+      </Verdict>
     </div>
   </article>
 }

@@ -2,7 +2,7 @@
 import ../game
 import ../progress
 import ../rules/stories
-import ./arrival { Hearts }
+import ./hearts { Hearts }
 
 pub view StoryPicker() {
   <nav aria-label="Stories">
