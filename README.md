@@ -1,252 +1,250 @@
 # A Letter in the Rain
 
-You've folded an angry note into a paper plane and thrown it, and you're sorry already. Fly it
-across town through the showers, so that the rain washes out its rude words and spares the kind
-ones. At the far window what's left is read out, and you get a reply.
+This is a short game about taking back what you said. You've folded an angry note into a paper plane
+and thrown it, and you're sorry already. You fly it across town through the showers, so that the
+rain washes out its rude words and spares the kind ones. At the far window what's left is read out,
+and you get a reply.
 
-It's a web page written in Stet, and Stet's pages are experimental. It has only been tried in
-Chromium.
+## Your first flight
 
-    stet run --watch       # serves it at http://127.0.0.1:8080, with Node 22.15 or later
+The game is a web page written in Stet. With Stet and Node 22.15 or later, run this in the project's
+folder, and open http://127.0.0.1:8080.
+
+    stet run --watch
+
+The page shows the plane over the town, and its note unfolded, which is called the **flat copy**. It
+begins on a story called The cake, whose rude words are in bold here.
+
+> Dear Sam, you ate my cake, you **greedy, thieving,** wonderful friend. I will **never** forgive
+> you. Bring your **stupid** face round on Sunday, and I shall bake you another. Love, your hungry
+> flatmate, Jo
+
+1. Press "Fly it", and point at "greedy," on the flat copy. The plane tilts, and a blue ring moves
+   to where you point.
+2. Keep the ring on that word until the rain has washed it out. Then do the same for "thieving,",
+   "never" and "stupid".
+3. Point at the top of the sheet. That dips the nose, and keeps the other words dry.
+
+If the rain took just those four, this is what arrives.
+
+> Dear Sam, you ate my cake, you wonderful friend. I will forgive you. Bring your face round on
+> Sunday, and I shall bake you another. Love, your hungry flatmate, Jo
+
+It earns three hearts, and Sam writes back.
+
+> Dearest Jo,\
+> Oh! I have read this three times.\
+> You wrote “dear” and “love”, and I thought you were cross with me.\
+> I am sorry about the cake. It was, for what it's worth, magnificent.\
+> Sunday it is. I'll bring the eggs.\
+> I'm drying it on the stove, to keep forever.
+
+Press "Write back" to go on with the story.
+
+## What is proved and what is only tested
+
+The compiler proves the heart of the game for every input, provided that the code doesn't crash or
+hang. That covers where the drops land, which words they wash out, what arrives, how the hearts and
+the reply follow from it, and how a story goes on.
+
+The rest is only tested: the drawing, the steering, the page itself, saving, how the recipient reads
+English and the wording of the replies. Stet's pages are experimental, and this one has only been
+tried in Chromium. Nobody has listened to its sound.
+
+In the rules below, each proved rule comes after the word **Proved**. No other rule is proved.
+
+## Flying
+
+The ring rolls toward whichever part of the plane you dip, and a sagging wing or a gust drags it
+too. The flat copy frames the words that are exposed. The plane always arrives, however wet it is.
+
+- With a mouse, you can point at the flat copy or move over the town.
+- The arrow keys or WASD tilt the plane, and it stays as you leave it. P or Escape pauses. The
+  letters go by their places on a QWERTY keyboard.
+- On a touch screen, you can touch a word or drag across the sky. A touch on the flat copy presses
+  no button, however near, so it never interrupts a flight. On a screen as small as 568 by 320, the
+  sheet partly covers two stories' buttons.
+
+When the reply comes, the page scrolls to show all of it, the reading, and any ending or word about
+the story. If the screen is too short for them all, the reply comes first and the reading last. A
+press that was meant for Skip can't put the reply away.
+
+## The rain and the ink
+
+A **mark** is what a drop leaves on the paper, and its **splash** is how far it wets the ink, which
+is 6 units on a sheet that's 760 wide. Each drop marks the same spot on the plane and on the flat
+copy, since both are cut from one painting of the marks. If the browser's graphics restart, the
+pictures come back by themselves.
+
+- **Proved:** each drop that the plane has passed has landed exactly once, and none lands early. A
+  landing never moves, and every drop has landed by the far window.
+- **Proved:** a drop lands while it's raining, inside the ring as it is at that instant, which may
+  be between two frames. It only wets a word that's in the ring or within a splash of it. Nothing
+  else on the page wets a letter, except to give a kept one its saved marks.
+- **Proved:** the marks are exactly the drops that came down on the top of the plane. No two spots
+  there fold to the same point, and each wing stays on its own side.
+- **Proved:** a word is washed out exactly when five or more marks are within a splash of it, and it
+  never comes back. No drop wets two words, or harms one that's out of its reach.
+- **Proved:** the wing with more drops is pulled lower than your steering alone would put it, and
+  equally wet wings add no pull. Another drop never pulls its own wing up.
+- **Proved:** every word lies wholly on the top of the plane, where a drop would wet it, in reading
+  order and clear of the others. Up to nine words always fit, if none is wider than a quarter of the
+  sheet.
+- **Proved:** what arrives is all of the original's words that are still legible, in order, so a dry
+  letter arrives whole. No flight changes the original.
+
+A route's showers come one after another, between the two windows, and that's checked whenever one
+is made. Wet ink blurs, though an emoji only fades.
+
+These proofs take the outline of the plane's top as given, and the splitting of a text into words.
+Those are only tested. So are the number and spread of a shower's drops, that the plane and the ring
+follow the pull and your steering, that longer notes fit, and that the words that can be read on the
+flat copy are the ones that are shown, spoken and answered.
+
+## The reply
+
+- **Proved:** any two letters that leave the same words get the same reply.
+- **Proved:** the recipient takes offense exactly when a rude word arrives. With no rude word, five
+  kind words or more earn three hearts, and one to four earn two. One or two rude words still earn a
+  heart if the kind ones outnumber them, and anything else earns none. Having fewer rude words or
+  more kind ones never costs a heart.
+- **Proved:** when a signature is found, the first line greets it, as "Dearest Jo," for three
+  hearts, "Dear Jo," for two and otherwise "Jo,". Without one there's no greeting, and none is found
+  unless it's spelled somewhere in what arrives.
+- **Proved:** a word that's read as ending in n't is rude, even with an s or 's after that.
+
+The recipient's own name is in a heading, and is no part of the reply. Those proofs take the
+recipient's reading as given. It follows the rules below, which are only tested.
+
+- There are fixed lists of rude and kind English words. The rude ones include denials such as "not"
+  and "never", and aint, arent, cant, couldnt, didnt, doesnt, dont, hadnt, hasnt, havent, isnt,
+  mustnt, shouldnt, wasnt, werent, wont and wouldnt. They also include arse, arsehole, ass, asshole,
+  bastard, bitch, bloody, crap, fuck, fucking, hell, piss and shit.
+- A rude or kind word keeps its tone with one s or 's added, as in "idiots" and "idiot's". No other
+  ending counts, so "rates" is plain. A word that's listed in its own right, such as "thanks",
+  counts once. The reply quotes a word with its ending, and gives the retort that it has without.
+- Case, curly apostrophes and the punctuation around a word or a name make no difference. Words that
+  punctuation joins, as in "lazy,lovely", each count, and are washed out together.
+- A signature is one of six names at the very end of what arrives: Jo, Flat 4, Bea, Desk Nine, Desk
+  Two or Ash. So "Love, Kim" has none, and "Tell Jo that I am sorry" has one only if the rain takes
+  every word after "Jo". The name has to be whole, unlike "Banjo" or a lone "Nine", and only spacing
+  may come between its two words, unlike "Flat-4". Every note in the stories is signed, and the rain
+  can take its signature but can't make it another's.
+- The recipient knows nothing more, such as sarcasm or a threat in plain words. An apostrophe, a
+  single quote or an unseen character can hide a rude word, as in "lazy'stupid".
+
+## Stories
+
+There are five quarrels, and each is a story of three flights with four endings. Each note after the
+opening one holds a **choice**: two plain words, boxed in violet ink, of which the writer can only
+mean one. A choice never changes the hearts.
+
+- **Proved:** the opening note leads to a warm note if it earns two or three hearts, and otherwise
+  to a sore one. Either note's word picks one of two third notes. That note's own word picks one of
+  two endings. Until a choice is settled, the story waits.
+- **Proved:** a letter **settles** its choice exactly when it earns two hearts or more with just one
+  of the pair, so never if a rude word arrives. The reply then answers that word.
+
+The warm and the sore note hold the same pair. If a letter earns two hearts or more with both words,
+the reply asks which was meant. Otherwise it doesn't mention an unsettled choice, though the page
+always says why the story waits. It's only tested that each turn shows the right text, such as the
+ending that goes with the word that you kept.
+
+Choosing a story opens the note that it's waiting on. Until you choose a note or throw one, the page
+keeps to the one that The cake is waiting on, even if another tab changes it.
+
+## Letters, hearts and endings
+
+A story's letter is kept in your browser once it arrives, settled or not, and an abandoned flight
+changes nothing. "Letters" pauses any flight, and shows each story's letters, with their replies and
+the endings that you've found. Any of those letters can be flown again, and an ending that's been
+found stays found. The hearts on a story's button are its opening note's best.
+
+- **Proved:** what's kept is always one true story, whatever was saved. It has at most three
+  letters, of which the first is its opening note, and each other is the note that the one before
+  led to.
+- **Proved:** a letter is accepted exactly when it follows from those before it. It then replaces
+  the one in its place, those before it stay, and those after it go. One that's refused changes
+  nothing, and none changes another story's letters.
+- **Proved:** a story waits on its next note or an unsettled one, or on its opening note if it's
+  finished, and that note follows from its letters.
+- **Proved:** a saved letter is rebuilt with just the marks and the words that were saved, or not at
+  all.
+- **Proved:** adding to the hearts or the endings that have been won loses none of them.
+
+A letter that's refused, as when another tab has changed the story, is answered but finds no ending.
+
+What counts as won is only tested. So is saving, including that the save holds just the letters that
+were accepted, and that an undamaged one is always read back. Saving has these rules and limits.
+
+- Nothing that you've won is lost without a word while later letters are kept, unless its save is
+  damaged. Whenever a tab saves a letter, it saves all the hearts and endings that it knows of too,
+  or says under the reading that it couldn't. It won't put a save that had failed over one that
+  another tab has made since.
+- If a letter outlasts a crash, so do the hearts and endings won by then, and they all come back a
+  moment after the page opens. If storage is still full after a crash, letters and hearts only
+  return once there's room and the page is reloaded.
+- If nothing can be stored, the page says so and play goes on. What you've won then lasts until the
+  page is closed or reloaded.
+- Damage never stops play, and no notice tells of it. A damaged letter goes with those after it, and
+  if the letters' save can't be read at all, every letter does. The endings and the hearts have a
+  save each, and damage to that can lose them.
+- Saves from earlier releases still open. A reply isn't saved, but worked out again from its words,
+  so rewording it rewords it in Letters too. Rewording a note may make its saved letters count as
+  damaged, and changing a story's title loses all its saves.
+
+## A note of your own
+
+"Write your own" lets you fly any note, and shows which of its words count. Such a note is never
+kept in Letters, and wins nothing. It has no choice, so nothing in it is boxed, but the recipient
+answers a word such as "lemon" just as in a story.
+
+- The box keeps all that you type or paste, with the dialog's buttons in view, but a note can't be
+  folded until it fits on the plane. The name is limited to 20 characters, of which an emoji may
+  take two or more. However wide it is, it's never cut off, and never makes the page scroll
+  sideways.
+- Words are divided only at spaces, tabs and line breaks. So a sentence in Chinese is one word, and
+  one of over 15 characters won't fit.
+- Words run from left to right, even in Hebrew or Arabic, and a pasted direction mark can reverse
+  the reading. Other alphabets are printed in a font.
+- The note and its name outlast the dialog, a flight and a reload. They're only stored while a
+  reload is under way, for the page that's loading then. So a reload loses them only if it's cut
+  short before the page starts, if nothing can be stored, or if the browser has no `pageswap` event.
+- So that an angry note isn't left behind, both go when their tab is closed or unloaded, or the
+  browser quits or crashes. A reopened, restored or duplicated tab doesn't have them. They also go
+  if you leave for another page, unless Back finds this one still in the browser's memory.
+
+## Working on it
+
     stet test              # runs the tests, some of them in Chromium
     stet test --scripts    # also runs the scripts in site/test, on the built site
     stet prove             # proves the claims
     stet release           # writes the site to site/dist
 
-## How to play
+The tests read pixels from both pictures, check the layout on several sizes of phone, and play by
+keyboard alone. They check that a slow automatic pilot can usually win each opening note and settle
+each later one on either word, and that a plane left alone can do neither. They pin the replies to
+some 370 washings of each opening note. Of the sound, they only check what the voice is told to say,
+when it's stopped, and that a flight can be played with it on. The scripts do what a page test
+can't, such as killing the browser, restoring its tabs and restarting its graphics.
 
-Rain falls inside the blue ring, which rolls toward whichever part of the plane you dip. The flat
-copy frames the words that are exposed, and five drops wash a word out. A wet wing sags and drags
-the ring its way, and so does a gust. To keep the words dry, dip the nose.
+The code is in site/src, and AGENTS.md says how to test it.
 
-- **Mouse:** point at a word on the flat copy, or move over the town.
-- **Keys:** the arrows or WASD tilt the plane, and it stays as you leave it. P or Escape pauses.
-  The letters go by their places on a QWERTY keyboard.
-- **Touch:** touch a word, or drag across the sky. A touch on the flat copy presses no button,
-  however near. On a screen as small as 568 by 320, the sheet partly covers two stories' buttons.
-
-Five kind words and no rude one earn three hearts, and one to four earn two. One or two rude
-words still earn a heart if the kind ones outnumber them. The plane always arrives, however wet it
-is.
-
-When the reply comes, the page scrolls to show all of it, the reading, and any ending or word about
-the story. If the screen is too short for them all, the reply comes first and the reading last.
-
-## The greeting
-
-A reply's first line greets the writer, at the window and in Letters, if the words that arrive end
-with one of six names: Jo, Flat 4, Bea, Desk Nine, Desk Two or Ash. Every note in the stories is
-signed with one. It's "Dearest Jo," for three hearts, "Dear Jo," for two, and otherwise "Jo,".
-
-- **A signature that's washed out gets no greeting,** and nor does half of one, such as "Nine". The
-  reply depends only on the words that survive, so the recipient can't use a name that didn't.
-- Case and the punctuation around the name make no difference, so "love,ASH :)" is signed by Ash.
-  Only spacing may come between a name's two words, so "Flat-4" and "desk. Two" aren't names.
-
-## Stories
-
-There are five quarrels, and each is a story of three flights with four endings. After the opening
-note, "Write back" opens a warm note if it earned two or three hearts, and otherwise a sore one.
-
-Each later note holds a **choice**: two plain words, boxed in violet ink, of which the writer can
-only mean one. A letter **settles** it by earning two hearts or more with exactly one of the pair,
-and the reply then answers that word. With two hearts and both words, the reply asks which was
-meant, and otherwise it doesn't mention the choice. A choice never changes the hearts.
-
-The warm and the sore note share a pair, whose word picks one of two third notes. That note's own
-word picks one of two endings. Until a choice is settled the story waits, and the page says why.
-
-## Letters
-
-"Letters" pauses any flight, and shows each story's letters so far and the endings that you've
-found.
-
-- A letter is kept in your browser once it arrives, settled or not. A note of your own never is.
-- Any kept letter can be flown again. The new one replaces it on arrival, and the letters after it
-  go. An abandoned flight changes nothing, and an ending that's been found stays found.
-- A letter that no longer follows from those kept, as when another tab has changed the story, is
-  answered. It isn't kept, and finds no ending.
-- Choosing a story opens the note that it's waiting on, or its opening note if it's finished. The
-  hearts on its button are its opening note's best. The page begins by choosing The cake.
-- If a letter outlasts a crash, so do the hearts and endings won by then. They come back a moment
-  after the page opens. So until you choose a note or throw one, the page keeps to the note that The
-  cake is waiting on, even if it's another tab that changes it.
-- If storage is still full after a crash, letters and hearts only return once there's room and the
-  page is reloaded.
-- A damaged save, or a browser that won't store one, never stops play. A damaged letter goes with
-  those after it, and if the save can't be read at all, every letter does. The endings and the
-  hearts have a save each, and damage to that can lose them. No notice tells of damage.
-- If nothing can be stored, the page says so, and what you've won lasts until it's closed or
-  reloaded. Whenever a tab saves a letter, it saves all the hearts and endings that it knows of too,
-  or says under the reading that it couldn't. It won't put a save that had failed over one that
-  another tab has made since.
-
-## A note of your own
-
-- The box keeps all that you type or paste. A note that won't fit on the plane can't be folded until
-  you take some of it back.
-- The name is limited to 20 characters, of which an emoji may take two or more.
-- The note and its name go when their tab is closed, or the browser quits or crashes, so that an
-  angry one isn't left behind. Reopening the tab or restoring the session doesn't bring them back.
-- They also go if the browser unloads an idle tab, or if you leave for another page, unless Back
-  finds this one still in the browser's memory. A duplicate of the tab doesn't have them.
-- They outlast the dialog, a flight and a reload. A reload loses them only if it's cut short before
-  the page starts, if nothing can be stored, or if the browser has no `pageswap` event.
-- It has no choice, so nothing in it is boxed. But the recipient answers a word such as "lemon" just
-  as in a story.
-- It's greeted only if it ends with one of the six names, since the recipient can't tell a name from
-  any other word. So "Love, Kim" gets no greeting. It's the end of what arrives that counts, so
-  "Tell Jo that I am sorry" is greeted only if the rain takes every word after "Jo".
-- Words run from left to right, even in Hebrew or Arabic. Other alphabets are printed in a font.
-- Words are divided only at spaces, tabs and line breaks. So a sentence in Chinese is one word, and
-  one of over 15 characters won't fit.
-
-## What the recipient knows
-
-The recipient has fixed lists of rude and kind English words, and three rules.
-
-- **Denials.** Any word that ends in n't is rude. So are aint, arent, cant, couldnt, didnt, doesnt,
-  dont, hadnt, hasnt, havent, isnt, mustnt, shouldnt, wasnt, werent, wont and wouldnt, and listed
-  words such as "not" and "never".
-- **Swearing.** These are rude: arse, arsehole, ass, asshole, bastard, bitch, bloody, crap, fuck,
-  fucking, hell, piss and shit.
-- **Endings.** A rude or kind word with one s or 's added has that word's tone, as in "idiots",
-  "idiot's" and "friends". No other ending counts, so "rates" is plain. A word that's listed in its
-  own right, such as "thanks", counts once. The reply quotes a word with its ending, and "idiots"
-  gets the retort that "idiot" has.
-
-Case, curly apostrophes and the punctuation around a word make no difference. Words that punctuation
-joins, as in "lazy,lovely" or "pig-headed", each count, and are washed out together.
-
-The recipient knows nothing beyond that, such as sarcasm or a threat in plain words. The dialog
-shows which of your words count. An apostrophe, a single quote or an unseen character can hide a
-rude word, as in "lazy'stupid", and a pasted direction mark can reverse the reading.
-
-## The rules that it keeps
-
-The proofs cover the game's rules, provided that the code doesn't crash or hang. They don't cover
-drawing, sound or how the page responds to you. They take the outline of the plane's top as given,
-and a test checks that it's the outline that's drawn.
-
-Below, a **mark** is what a drop leaves on the paper. Its **splash** is how far it wets the ink,
-which is 6 units on a sheet that's 760 wide.
-
-**Each drop marks the same spot on the plane and on the flat copy.** There's one list of marks. It's
-painted once, and both pictures are cut from that painting.
-- Proved: each drop that the plane has passed has landed exactly once, and none lands early. A
-  landing never moves, and every drop has landed by the far window.
-- Proved: a drop lands inside the ring, while it's raining, and wets only a word that's in the ring
-  or within a splash of it. That's the ring at the instant when the drop lands, which may be between
-  two frames. The compiler checks that nothing else on the page wets a letter, except to give a kept
-  one its saved marks.
-- Proved: the marks are exactly the drops that came down on the top of the plane. No two spots there
-  fold to the same point, and each wing stays on its own side.
-- Checked whenever a route is made: its showers come one after another, between the two windows.
-- Only tested: how many drops a shower has, how they're spread, and which words are framed. So is
-  the drawing, by reading pixels from both pictures: a single drop on each keel, wing and tip, with
-  the plane level and banked each way, and the ring in two kinds of rain.
-
-**Drops blur the ink and weigh their wing down.**
-- Proved: a word is washed out exactly when five or more marks are within a splash of it. No drop
-  wets two words.
-- Proved: the wing with more drops is pulled lower than your steering alone would put it, and
-  equally wet wings add no pull. Another drop never pulls its own wing up.
-- Only tested: that the plane follows that pull, and that it always arrives. So is the blur itself,
-  in four alphabets. An emoji fades without blurring.
-
-**The delivered text is the original with some words removed, in the original order.**
-- Proved: the delivered words are all of the original's words that are still legible, in order, and
-  a dry letter arrives whole. No flight changes the original, no word comes back once it's washed
-  out, and a drop does nothing to a word that's out of its reach.
-- Proved: every word lies wholly on the top of the plane, where a drop would wet it. The words are
-  in reading order and clear of each other. A note of up to nine words, each no wider than a quarter
-  of the sheet, always fits.
-- Only tested: splitting the text into words, that longer notes fit, and that the ring can be
-  steered onto a word. So is what the page does with the words: on random notes, randomly steered,
-  those that can still be read in the flat copy's pixels are the ones that are shown at the window,
-  given to the voice and answered.
-
-**The reply depends only on the words that survive.**
-- Proved: any two letters that leave the same words get the same reply. The recipient takes offense
-  exactly when a rude word arrives, and gives no heart unless a kind one does. The hearts follow the
-  scale under How to play, and having fewer rude words or more kind ones never costs one.
-- Proved: a word that the recipient reads as ending in n't is rude, even with an s or 's after that.
-- Proved: a choice is settled exactly when the words earn two hearts or more and have just one of
-  the pair, so never if a rude word arrives. The reply then has that word's line.
-- Proved: when a name is found, the reply's first line greets it as warmly as the hearts say, and
-  otherwise there's no greeting. A name is only found if it's spelled somewhere in what arrives.
-- Only tested: how the recipient reads, which the proofs above take as given. That covers case,
-  punctuation, joined words and word endings, and which other words are rude or kind.
-- Only tested: that a name is found when it's the last whole word or two, and at no other time, so
-  that "Banjo" isn't Jo. So is that the rain can't leave a story's note signed by someone else.
-- Only tested: the reply's wording, when it asks which of a pair was meant, that a pair changes no
-  hearts, and saving the hearts. The recipient's name is in a heading, and is no part of the reply.
-- Only tested: that old replies still hold. Below any greeting, some 370 ways of washing each
-  opening note get the replies that they got before there were stories. A letter that was saved
-  before there were greetings gets one.
-
-**What's kept is always one true story.**
-- Proved: a story has at most three letters. The first is its opening note, and each of the others
-  is the note that the one before led to, by the rules under Stories. That holds whatever was saved.
-- Proved: a letter is accepted exactly when it follows from those before it. One that's refused
-  changes nothing, and none changes another story's letters.
-- When a letter is accepted, those before it stay as they were, and those after it go. That's proved
-  of the story before it's saved. That the save then holds those letters is only tested.
-- Proved: the note that a story is waiting on is its next note or an unsettled one, and follows from
-  its letters. A finished story goes back to its opening note.
-- Proved: a saved letter is rebuilt with just the marks and the words that were saved, or not at
-  all. Adding an ending to those found loses none of them.
-- Only tested: that each turn of a story shows the right text, such as the warm note and not the
-  sore one, or the third note and the ending that go with the word that you kept.
-- Only tested: that what's saved is what arrived, and that an undamaged letter is always read back.
-  So is the page's part: which note it opens, when it saves, two tabs, damage, a full browser, and
-  what Letters shows.
-
-**Nothing that you've won is lost without a word while later letters are kept,** unless its save is
-damaged.
-- Only tested: in a browser that's killed, one that's full and then has room, one that refuses just
-  the hearts or the endings, and one in which another tab has saved them meanwhile.
-
-**A touch on the flat copy never ends or interrupts a flight.**
-- Only tested: with an emulated fingertip, at the nose on five sizes of phone, and beside every
-  button that's within its reach on four.
-
-**A closed tab never gives your own note back.** The note is only stored while a reload is under
-way, and only the page that was loading then will take it.
-- Only tested: by reopening the tab and by restoring the session, even halfway through a reload.
-
-**The pictures come back by themselves when the browser's graphics restart.**
-- Only tested: at each stage of a flight and in Letters, pixel for pixel against a second browser.
-
-A kept letter's reply isn't saved, but worked out again from its words. So rewording a reply rewords
-it in Letters too, and rewording a note may make its saved letters count as damaged.
-
-Tests also check that a slow automatic pilot can usually win each opening note and settle each later
-one on either word, and that a plane left alone can do neither. They check that your own note
-outlasts a reload, and that a press meant for Skip can't put the reply away. On a few sizes of
-screen, they check that a long paste is kept with the dialog's buttons in view, that the reading and
-the reply are in view together, and that a wide name is neither cut off nor makes the page scroll
-sideways. The stories are tested by keyboard, and on a phone of 320 by 568.
-
-Nobody has listened to the sound. Tests check what the voice is told to say and when it's stopped,
-but of the browser's own speech and the other sounds, only that a flight can be played with them on.
-
-## The code
-
-All of it is in site/src. The scripts in site/test do to a real Chromium what a page test can't.
-
-| | |
+| Files | What they hold |
 |-|-|
-| rules/ | The sheet, its fold, the letter, the flight, the reply and what's kept, with no vars or views |
-| rules/stories/ | Each story's later notes and endings. The pairs are in rules/choice.stet, and what's said back is in rules/remarks.stet |
-| draw/ | The paper, the plane and the town, on 2D canvases |
-| game.stet, controls.stet | The state, and the input that changes it |
+| rules/ | The sheet, its fold, the letter, the flight and the reply, with no vars or views |
+| rules/stories/ | Each story's title, notes and endings. The pairs are in rules/choice.stet, and what's said back is in rules/remarks.stet |
+| rules/archive.stet, rules/winnings.stet | The letters as they're saved, and what counts as won |
+| progress.stet, old_hearts.stet | The browser's saves, and the one that earlier releases wrote |
+| game.stet, reading.stet | The note on the plane, its flight, and its reading at the window |
+| controls.stet, stick.stet | The keys, the pointer and the stick that they move |
 | own_draft.stet | The note that's being written, and how it outlasts a reload |
-| easel.stet, sound.stet, progress.stet | What follows the state: the pictures, the sound and what's saved |
+| draw/, easel.stet | How the paper, the plane and the town are drawn, and when |
+| sound.stet | The rain, the drops and the reading aloud |
 | luck.stet, voice.stet | The ports for the rain's seed and for speech, which tests replace |
 | app.stet, views/ | The markup |
 
-It uses Stet's look, icons and dialog. It leaves out widgets/tabs for choosing a story, since tabs
-take the arrow keys that steer the plane, and for Letters, which is read from top to bottom. It
+The page uses Stet's look, icons and dialog. It leaves out widgets/tabs for choosing a story, since
+tabs take the arrow keys that steer the plane, and for Letters, which is read from top to bottom. It
 leaves out widgets/shortcuts and extra/gestures, since steering needs held keys and a position, and
 not commands, panning or zooming.

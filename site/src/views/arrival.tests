@@ -16,6 +16,7 @@ fn window_color(tab: BrowserTab) -> TestColor {
   tab.color_at(css("#sky"), sky.width / 2.0 + sky.height * 0.065, sky.height * 0.272)
 }
 
+// README.md shows this flight as its example.
 test "a letter that's washed clean is read out word by word, and forgiven"
     with Luck = KnownRain { number: 3 } {
   set_time_limit(120s)
