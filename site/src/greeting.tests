@@ -8,6 +8,7 @@ import ./player {
 }
 import ./rules/archive { Archive }
 import ./rules/stories
+import ./rules/stories/job
 import ./rules/story { Chapter }
 import ./storyteller { cake }
 import ./twin { KnownRain, fly_and_wash, shelter_to_the_window, throw, throw_note, wash }
@@ -52,17 +53,16 @@ test "a dry letter and one that earns a heart are both greeted coldly" {
 
 test "Desk Nine is promoted to Desk Two, whose reply fits a small phone" {
   set_time_limit(240s)
-  job = stories.all[3]
   tab = open_on_a_phone(320, 568)
   tab.set_reduced_motion(true)
   tab.tap("The job, 0 of 3 hearts")
   for (chapter, unwanted) in [(Chapter.opening, ""), (:warm, "holiday")] {
-    fly_and_wash(tab, job.note(chapter), [unwanted])
+    fly_and_wash(tab, job.quarrel.note(chapter), [unwanted])
     expect reply(tab)[0] == "Dearest Desk Nine,"
     tab.tap("Write back")
   }
 
-  fly_and_wash(tab, job.note(:third(:first)), ["neckties"])
+  fly_and_wash(tab, job.quarrel.note(:third(:first)), ["neckties"])
   expect reply(tab)[0] == "Dearest Desk Two,"
   expect tab.texts(css(".ending h3")) == ["Any other business"]
   for target in [css("#reply"), css(".answer .hearts")] {

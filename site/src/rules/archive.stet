@@ -1,5 +1,5 @@
-// The letters, in the form in which they're saved. A save may have been damaged, so its
-// letters are only believed once they've been played out again.
+// The letters, in the form in which they're saved. A save may have been damaged, so its letters
+// are only believed once they've been played out again.
 import json { Json }
 import ./correspondence { Correspondence, Sent }
 import ./letter { words_of }

@@ -7,6 +7,7 @@ import ../player {
 }
 import ../rules/archive { finished }
 import ../rules/sheet { Spot }
+import ../rules/stories/question
 import ../rules/story { Chapter }
 import ../storyteller { begin_with, cake }
 import ../twin { KnownRain, fly_and_wash }
@@ -122,7 +123,7 @@ test "fifteen letters fit a small phone, and the last can be flown again" {
   }
 
   tab.tap("Fly again: Third letter to Robin")
-  expect is_showing(tab, stories.all[4].note(:third(:first))) and tab.is_focused("Fly it")
+  expect is_showing(tab, question.quarrel.note(:third(:first))) and tab.is_focused("Fly it")
 }
 
 test "a letter can be flown again by keyboard, even if it's the note that's showing" {
